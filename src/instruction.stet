@@ -1,0 +1,107 @@
+// The invented processor's instructions, and how each one is folded into a signature.
+
+// Instructions have a memory of their own, with one 64-bit word at each address.
+pub type Address = u16
+pub const max_instructions = 1 << 16
+
+pub type Signature = u32
+
+pub type Register =
+  | r0
+  | r1
+  | r2
+  | r3
+  | r4
+  | r5
+  | r6
+  | r7
+  | r8
+  | r9
+  | r10
+  | r11
+  | r12
+  | r13
+  | r14
+  | r15
+
+// `continues` says that control may pass to the next address, and `jumps` that it may pass to the
+// target. An instruction that `is_guarded` only takes effect straight after a passed check.
+pub table Opcode | code: u8 | continues: Bool | jumps: Bool | is_guarded: Bool {
+  set            | 0x01     | true            | false       | false
+  move           | 0x02     | true            | false       | false
+  add_constant   | 0x03     | true            | false       | false
+  add            | 0x04     | true            | false       | false
+  subtract       | 0x05     | true            | false       | false
+  multiply       | 0x06     | true            | false       | false
+  bit_and        | 0x07     | true            | false       | false
+  bit_or         | 0x08     | true            | false       | false
+  bit_xor        | 0x09     | true            | false       | false
+  shift_left     | 0x0a     | true            | false       | false
+  shift_right    | 0x0b     | true            | false       | false
+  load           | 0x0c     | true            | false       | false
+  store          | 0x0d     | true            | false       | false
+  input          | 0x0e     | true            | false       | false
+  output         | 0x0f     | true            | false       | true
+  check          | 0x10     | true            | false       | false
+  branch_equal   | 0x11     | true            | true        | false
+  branch_less    | 0x12     | true            | true        | false
+  jump           | 0x13     | false           | true        | false
+  halt           | 0x14     | false           | false       | true
+}
+
+// The operand is a constant, the signature that a check expects, or the correction that a jump or
+// a taken branch applies. Fields that an opcode doesn't use are zero.
+pub data Instruction {
+  opcode: Opcode,
+  a: Register = :r0,
+  b: Register = :r0,
+  target: Address = 0,
+  operand: u32 = 0,
+}
+
+// From the top bit down: opcode (8 bits), a (4), b (4), target (16) and operand (32).
+pub fn Instruction.word(self) -> u64 { (u64(@header()) << 32) | u64(@operand) }
+
+fn Instruction.header(self) -> u32 {
+  (u32(@opcode.code) << 24) | (u32(Int(@a)) << 20) | (u32(Int(@b)) << 16) | u32(@target)
+}
+
+// The signature after this instruction, when control passes to its target. The operand goes in
+// last, so a correction can turn the result into any signature that's wanted.
+pub fn Instruction.fold_jumping(self, signature: Signature) -> Signature {
+  stir(signature ^ @header()) ^ @operand
+}
+
+// The signature after this instruction, when control passes to the next address. A branch that
+// isn't taken leaves out its correction and inverts its header, so that its two arms differ even
+// when the correction is zero.
+pub fn Instruction.fold_continuing(self, signature: Signature) -> Signature {
+  if @opcode.jumps { stir(signature ^ ~@header()) } else { stir(signature ^ @header()) ^ @operand }
+}
+
+// It's odd, so no two values give the same product.
+const multiplier: u32 = 0x9e37_79b1
+
+fn stir(value: u32) -> u32 { (value *% multiplier).rotate_left(15) }
+
+// No instruction can turn a wrong signature into the right one.
+pub proof fn folding_keeps_apart(instruction: Instruction, right: Signature, wrong: Signature) {
+  require right != wrong
+
+  claim instruction.fold_jumping(right) != instruction.fold_jumping(wrong)
+  claim instruction.fold_continuing(right) != instruction.fold_continuing(wrong)
+
+  header = instruction.header()
+  stirring_keeps_apart(right ^ header, wrong ^ header)
+  stirring_keeps_apart(right ^ ~header, wrong ^ ~header)
+}
+
+proof fn stirring_keeps_apart(x: u32, y: u32) {
+  require x != y
+
+  claim stir(x) != stir(y)
+
+  // Multiplying by the inverse, modulo 2^32, gives each value back.
+  prove (x *% multiplier) *% 0x0e8b_2f51 == x
+  prove (y *% multiplier) *% 0x0e8b_2f51 == y
+}
