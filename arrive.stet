@@ -3,9 +3,11 @@
 
 pub module
 
+import ./src/image
 import ./src/instruction
 
 pub type Address = instruction.Address
+pub type Image = image.Image
 pub type Instruction = instruction.Instruction
 pub type Opcode = instruction.Opcode
 pub type Register = instruction.Register
