@@ -1,0 +1,39 @@
+const is_low: Condition = :less(:r1, :r2)
+
+fn placed_exits(blocks: [Block]) -> List<Exit<u32>> { place(blocks).map(block => block.exit) }
+
+test "a join comes after both of its arms, however the blocks are listed" {
+  blocks = [
+    Block { name: "start", exit: :branch(is_low, "low", "high") },
+    Block { name: "join", exit: :halt },
+    Block { name: "low", body: [:set(:r1, 1)], exit: :jump("join") },
+    Block { name: "high", body: [:set(:r1, 2)], exit: :jump("join") },
+  ]
+
+  expect placed_exits(blocks) == [:branch(is_low, 2, 1), :jump(3), :jump(3), :halt]
+  expect place(blocks)[1].body == [:set(:r1, 2)]
+}
+
+test "only the jump that closes a loop goes backward" {
+  blocks = [
+    Block { name: "start", exit: :jump("test") },
+    Block { name: "body", exit: :jump("test") },
+    Block { name: "test", exit: :branch(is_low, "done", "body") },
+    Block { name: "done", exit: :halt },
+  ]
+
+  expect placed_exits(blocks) == [:jump(1), :branch(is_low, 3, 2), :jump(1), :halt]
+}
+
+test "a block that no route reaches is left out" {
+  blocks = [Block { name: "start", exit: :halt }, Block { name: "spare", exit: :jump("start") }]
+  expect placed_exits(blocks) == [:halt]
+}
+
+test "a mistake in the names is refused, even where no route reaches it" {
+  start = Block { name: "start", exit: :halt }
+  expect place([]) fails :no_blocks
+  expect place([start, start]) fails :duplicate_block("start")
+  expect place([start, Block { name: "spare", exit: :jump("strat") }]) fails :unknown_block("strat")
+  expect "{ProgramError.unknown_block("strat")}" == "no block is named \"strat\""
+}
