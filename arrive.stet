@@ -3,12 +3,29 @@
 
 pub module
 
+import ./src/blocks
 import ./src/image
 import ./src/instruction
+import ./src/layout
 
+// Writing a program.
+pub type Block = blocks.Block
+pub type Condition = blocks.Condition
+pub type Exit = blocks.Exit<Text>
+pub type Operation = blocks.Operation
+pub type Register = instruction.Register
+
+// Assembling it.
 pub type Address = instruction.Address
+pub type Checks = layout.Checks
 pub type Image = image.Image
 pub type Instruction = instruction.Instruction
 pub type Opcode = instruction.Opcode
-pub type Register = instruction.Register
+pub type ProgramError = blocks.ProgramError
 pub type Signature = instruction.Signature
+
+// Lays out a program with its checks, works out the signature that's expected at each address, and
+// adds corrections where routes join. The program starts at its first block.
+pub fn assemble(program: [Block], checks: Checks = :loops) -> Image fails ProgramError {
+  image.sign(layout.lay_out(blocks.place(program), checks))
+}

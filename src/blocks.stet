@@ -54,13 +54,23 @@ ProgramError is Shown {
 // Puts the blocks that can be reached in reverse postorder. Each then follows a block that leads to
 // it, and only a jump that closes a loop goes backward.
 pub fn place(blocks: [Block]) -> List<PlacedBlock> fails ProgramError {
+  claim if succeeds { result.size > 0 and stay_inside(result) }
+
   if blocks.is_empty() { fail :no_blocks }
   exits = resolved_exits(blocks)
   successors = exits.map(exit => exit.targets().map(target => Int(target)))
+
+  // allow(slow-guard): The list of starts that it checks has one item.
   order = Graph.of_lists(successors).postorder([0]).reversed()
 
   var positions = List<u32?>.filled(blocks.size, none)
-  for position, index in order { positions[index] = u32(position) }
+  for position, index in order {
+    invariant every known in positions {
+      if known is some(earlier) { earlier < position }
+    }
+
+    positions[index] = u32(position)
+  }
 
   order.map(index => PlacedBlock {
     body: blocks[index].body,
@@ -98,5 +108,17 @@ pub fn Exit.targets<Label: Copy>(self) -> List<Label> {
     :halt => []
     :jump(target) => [target]
     :branch(_, taken, other) => [taken, other]
+  }
+}
+
+// Whether the exit needs no jump at its end, if the block at `position` comes next.
+pub fn falls_to(exit: Exit<u32>, position: Int) -> Bool {
+  exit is :jump(target) | :branch(_, _, target) and target == position
+}
+
+// The last block doesn't fall off the end.
+pub spec fn stay_inside(blocks: [PlacedBlock]) -> Bool {
+  every block in blocks {
+    if block.exit is :jump(target) | :branch(_, _, target) { target < blocks.size }
   }
 }

@@ -1,0 +1,125 @@
+// Turns placed blocks into machine code with its checks, ready to be signed.
+
+import ./blocks { Condition, Exit, Operation, PlacedBlock, ProgramError, falls_to, stay_inside }
+import ./image { has_its_checks, is_entrance, is_well_formed }
+import ./instruction { Instruction, max_instructions }
+
+// Where checks go. There's always one before each output and halt, and wherever a block marks one.
+pub type Checks =
+  // No others, so a loop with no output can run astray forever.
+  | outputs
+  // One on each trip round a loop, so a glitch always meets a check.
+  | loops
+  // One at the end of each block.
+  | blocks
+  // One before each instruction.
+  | instructions
+
+pub fn lay_out(blocks: [PlacedBlock], checks: Checks) -> List<Instruction> fails ProgramError {
+  proved require blocks.size > 0 and stay_inside(blocks)
+  claim if succeeds { is_well_formed(result) }
+
+  var code = List<Instruction>(), starts = List<Size>()
+  for position, block in blocks {
+    invariant has_its_checks(code)
+    invariant every start in starts { start == code.size or is_entrance(code, start) }
+    invariant if position == blocks.size {
+      ends_its_run(code) and every start in starts { start < code.size }
+    }
+
+    starts.push(code.size)
+    code.append(block_code(block, position, checks))
+  }
+
+  if code.size > max_instructions { fail :too_large(code.size) }
+  code.map(instruction => linked(instruction, starts))
+}
+
+spec fn ends_its_run(code: [Instruction]) -> Bool {
+  code.size > 0 and not code[code.size - 1].opcode.continues
+}
+
+// Until it's linked, a jump's operand holds the position of the block that it goes to.
+fn linked(instruction: Instruction, starts: [Size]) -> Instruction {
+  if not instruction.opcode.jumps { return instruction }
+  Instruction { ..instruction, target: u16(starts[instruction.operand]), operand: 0 }
+}
+
+fn block_code(block: PlacedBlock, position: Size, checks: Checks) -> List<Instruction> {
+  claim has_its_checks(result)
+  claim falls_to(block.exit, position + 1) or ends_its_run(result)
+
+  checks_each = checks == :instructions
+  var code = List<Instruction>()
+  for operation in block.body {
+    invariant has_its_checks(code)
+
+    emit(edit code, lowered(operation), checks_each)
+  }
+
+  if checks_exit(checks, block.exit, position) { end_with_check(edit code) }
+  if block.exit is :branch(condition, taken, _) {
+    emit(edit code, branch(condition, taken), checks_each)
+  }
+
+  if falls_to(block.exit, position + 1) { return code }
+
+  last = match block.exit {
+    :halt => Instruction { opcode: :halt }
+    :jump(target) | :branch(_, _, target) => Instruction { opcode: :jump, operand: target }
+  }
+
+  emit(edit code, last, checks_each)
+  code
+}
+
+fn checks_exit(checks: Checks, exit: Exit<u32>, position: Size) -> Bool {
+  match checks {
+    :loops => exit.targets().any(target => target <= position)
+    :blocks => true
+    :outputs | :instructions => false
+  }
+}
+
+fn emit(edit code: List<Instruction>, instruction: Instruction, checks_each: Bool) {
+  proved require has_its_checks(code)
+  claim has_its_checks(code) and code.size > 0 and code[code.size - 1] == instruction
+
+  if instruction.opcode.is_guarded or (checks_each and instruction.opcode != :check) {
+    end_with_check(edit code)
+  }
+
+  code.push(instruction)
+}
+
+fn end_with_check(edit code: List<Instruction>) {
+  if code.last()?.opcode != :check { code.push(Instruction { opcode: :check }) }
+}
+
+fn branch(condition: Condition, block: u32) -> Instruction {
+  match condition {
+    :equal(a, b) => Instruction { opcode: :branch_equal, a, b, operand: block }
+    :less(a, b) => Instruction { opcode: :branch_less, a, b, operand: block }
+  }
+}
+
+fn lowered(operation: Operation) -> Instruction {
+  match operation {
+    :set(a, operand) => Instruction { opcode: :set, a, operand }
+    :move(a, b) => Instruction { opcode: :move, a, b }
+    :add_constant(a, operand) => Instruction { opcode: :add_constant, a, operand }
+    :add(a, b) => Instruction { opcode: :add, a, b }
+    :subtract(a, b) => Instruction { opcode: :subtract, a, b }
+    :multiply(a, b) => Instruction { opcode: :multiply, a, b }
+    :bit_and(a, b) => Instruction { opcode: :bit_and, a, b }
+    :bit_or(a, b) => Instruction { opcode: :bit_or, a, b }
+    :bit_xor(a, b) => Instruction { opcode: :bit_xor, a, b }
+    :shift_left(a, b) => Instruction { opcode: :shift_left, a, b }
+    :shift_right(a, b) => Instruction { opcode: :shift_right, a, b }
+    :load(a, b, operand) => Instruction { opcode: :load, a, b, operand }
+    :store(a, b, operand) => Instruction { opcode: :store, a, b, operand }
+    :input(a) => Instruction { opcode: :input, a }
+    :output(a) => Instruction { opcode: :output, a }
+    :check => Instruction { opcode: :check }
+  }
+}
