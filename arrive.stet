@@ -4,6 +4,7 @@
 pub module
 
 import ./src/blocks
+import ./src/core
 import ./src/image
 import ./src/instruction
 import ./src/layout
@@ -23,6 +24,11 @@ pub type Instruction = instruction.Instruction
 pub type Opcode = instruction.Opcode
 pub type ProgramError = blocks.ProgramError
 pub type Signature = instruction.Signature
+
+// Running it.
+pub type Core = core.Core
+pub type State = core.State
+pub type Trap = core.Trap
 
 // Lays out a program with its checks, works out the signature that's expected at each address, and
 // adds corrections where routes join. The program starts at its first block.

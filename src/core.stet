@@ -1,0 +1,144 @@
+// The processor. It folds each instruction into a running signature, and traps when a check finds
+// that wrong or an output comes without its check.
+
+import ./image { Image }
+import ./instruction { Address, Instruction, Signature }
+
+pub const memory_words = 256
+
+pub type Trap =
+  // A check found another signature than the one that it expects.
+  | wrong_signature
+  // An output or a halt didn't come straight after its own check.
+  | unchecked
+  // There's no instruction at the program counter.
+  | outside_program
+  // A load or a store named a word that isn't there.
+  | outside_memory
+
+pub type State = running | halted | out_of_input | trapped(Trap)
+
+// Each instruction takes one cycle, even one that stops the core. A stopped core's `pc` stays at
+// that instruction.
+pub type Core {
+  pub readonly image: read Image,
+  pub readonly unread_inputs: [u32],
+  pub readonly state: State = :running,
+  pub readonly pc: Address = 0,
+  pub readonly signature: Signature,
+  // The address of the last instruction, if it was a check and passed.
+  pub readonly passed_check: Address? = none,
+  pub readonly cycles: Int = 0,
+  pub readonly check_cycles: Int = 0,
+  pub readonly registers: [u32; 16] = [0; 16],
+  pub readonly memory: [u32; memory_words] = [0; memory_words],
+}
+  // An undisturbed program never fails a check. Only its own loads and stores can make it trap.
+  claim @is_on_course()
+
+// The signature is the one that's expected here, and an output here would be allowed.
+spec fn Core.is_on_course(self) -> Bool {
+  @pc < @image.code.size
+    and @signature == @image.signatures[@pc]
+    and (if @image.code[@pc].opcode.is_guarded { @passed_check is some(at) and at + 1 == @pc })
+    and (if @state is :trapped(trap) { trap == :outside_memory })
+}
+
+pub fn Core.new(image: Image, inputs: [u32] = []) -> Core {
+  Core { image, unread_inputs: inputs, signature: image.signatures[0] }
+}
+
+// Runs until the core stops or has used this many more cycles, and returns what it output.
+pub fn Core.run(edit self, max_cycles: Size) -> List<u32> {
+  var outputs = List<u32>()
+  for _ in 0..max_cycles {
+    if @state != :running { break }
+    if @step() is some(value) { outputs.push(value) }
+  }
+
+  outputs
+}
+
+// Executes one instruction, unless the core has stopped, and returns its output if it has one.
+pub inline fn Core.step(edit self) -> u32? {
+  claim never allocates
+
+  if @state != :running { return none }
+  @cycles += 1
+  instruction = @image.code.get(@pc) else return @stop(:trapped(:outside_program))
+  a = Int(instruction.a)
+  (left, right) = (@registers[a], @registers[Int(instruction.b)])
+
+  match instruction.opcode {
+    :set => @registers[a] = instruction.operand
+    :move => @registers[a] = right
+    :add_constant => @registers[a] = left +% instruction.operand
+    :add => @registers[a] = left +% right
+    :subtract => @registers[a] = left -% right
+    :multiply => @registers[a] = left *% right
+    :bit_and => @registers[a] = left & right
+    :bit_or => @registers[a] = left | right
+    :bit_xor => @registers[a] = left ^ right
+    :shift_left => @registers[a] = left <<% (right & 31)
+    :shift_right => @registers[a] = left >> (right & 31)
+    :load => {
+      at = right +% instruction.operand
+      if at >= memory_words { return @stop(:trapped(:outside_memory)) }
+      @registers[a] = @memory[at]
+    }
+    :store => {
+      at = right +% instruction.operand
+      if at >= memory_words { return @stop(:trapped(:outside_memory)) }
+      @memory[at] = left
+    }
+    :input => {
+      @registers[a] = @unread_inputs.first() else return @stop(:out_of_input)
+      @unread_inputs = @unread_inputs[1..]
+    }
+    :output => {
+      if not @is_cleared() { return @stop(:trapped(:unchecked)) }
+      @go_on(instruction)
+      return left
+    }
+    :check => {
+      @check_cycles += 1
+      if @signature != instruction.operand { return @stop(:trapped(:wrong_signature)) }
+    }
+    :branch_equal => if left == right { return @jump(instruction) }
+    :branch_less => if left < right { return @jump(instruction) }
+    :jump => return @jump(instruction)
+    :halt => return @stop(if @is_cleared() { :halted } else { :trapped(:unchecked) })
+  }
+
+  @go_on(instruction)
+  none
+}
+
+fn Core.is_cleared(self) -> Bool { @passed_check is some(at) and Int(at) + 1 == @pc }
+
+spec fn Core.is_at(self, instruction: Instruction) -> Bool { @image.code.get(@pc) == instruction }
+
+inline fn Core.go_on(edit self, instruction: Instruction) {
+  proved require @is_at(instruction) and instruction.opcode.continues
+
+  @passed_check = if instruction.opcode == :check { @pc } else { none }
+  @signature = instruction.fold_continuing(@signature)
+  @pc += 1
+}
+
+// This and `stop` return what `step` does, which is no output.
+inline fn Core.jump(edit self, instruction: Instruction) -> u32? {
+  proved require @is_at(instruction) and instruction.opcode.jumps
+
+  @passed_check = none
+  @signature = instruction.fold_jumping(@signature)
+  @pc = instruction.target
+  none
+}
+
+inline fn Core.stop(edit self, state: State) -> u32? {
+  proved require if state is :trapped(trap) { trap == :outside_memory }
+
+  @state = state
+  none
+}
