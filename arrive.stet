@@ -27,6 +27,7 @@ pub type Signature = instruction.Signature
 
 // Running it.
 pub type Core = core.Core
+pub type Fault = core.Fault
 pub type State = core.State
 pub type Trap = core.Trap
 

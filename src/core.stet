@@ -2,7 +2,7 @@
 // that wrong or an output comes without its check.
 
 import ./image { Image }
-import ./instruction { Address, Instruction, Signature }
+import ./instruction { Address, Instruction, Signature, folding_keeps_apart }
 
 pub const memory_words = 256
 
@@ -18,6 +18,9 @@ pub type Trap =
 
 pub type State = running | halted | out_of_input | trapped(Trap)
 
+// What noise can do to the program counter, between two instructions.
+pub type Fault = skip | jump(Address)
+
 // Each instruction takes one cycle, even one that stops the core. A stopped core's `pc` stays at
 // that instruction.
 pub type Core {
@@ -26,30 +29,59 @@ pub type Core {
   pub readonly state: State = :running,
   pub readonly pc: Address = 0,
   pub readonly signature: Signature,
-  // The address of the last instruction, if it was a check and passed.
+  // The address of the last instruction that was completed, if that was a check.
   pub readonly passed_check: Address? = none,
   pub readonly cycles: Int = 0,
   pub readonly check_cycles: Int = 0,
   pub readonly registers: [u32; 16] = [0; 16],
   pub readonly memory: [u32; memory_words] = [0; memory_words],
+  // How many faults have moved the program counter. Only proofs can read it, so the core can't use
+  // it to catch them.
+  strays: ProofOnly<Strays> = proof_only(:zero),
 }
   // An undisturbed program never fails a check. Only its own loads and stores can make it trap.
-  claim @is_on_course()
+  claim if @strays == :zero { @is_on_course() }
+  // After one fault, the core never finds its way back by accident.
+  claim if @strays == :one { @is_off_course() }
 
-// The signature is the one that's expected here, and an output here would be allowed.
+type Strays = zero | one | several
+
+// The signature is the one that's expected here. An output would be allowed here, and nowhere else.
 spec fn Core.is_on_course(self) -> Bool {
   @pc < @image.code.size
     and @signature == @image.signatures[@pc]
-    and (if @image.code[@pc].opcode.is_guarded { @passed_check is some(at) and at + 1 == @pc })
+    and (if @image.code[@pc].opcode.is_guarded or @passed_check is not none { @is_cleared() })
     and (if @state is :trapped(trap) { trap == :outside_memory })
 }
 
+// A check here would trap, and so would an output or a halt.
+spec fn Core.is_off_course(self) -> Bool {
+  @image.signatures.get(@pc) != @signature and not @is_cleared() and @state != :halted
+}
+
 pub fn Core.new(image: Image, inputs: [u32] = []) -> Core {
+  claim result.strays == :zero and result.passed_check is none
+
   Core { image, unread_inputs: inputs, signature: image.signatures[0] }
+}
+
+// Knocks a running core's program counter off course, and leaves all else alone.
+pub fn Core.disturb(edit self, fault: Fault) {
+  landing = match fault {
+    :skip => @pc +% 1  // The counter has 16 bits, and wraps as hardware's would.
+    :jump(address) => address
+  }
+
+  if @state != :running or landing == @pc { return }
+  @pc = landing
+  @strays = proof_only(if @strays == :zero { :one } else { :several })
 }
 
 // Runs until the core stops or has used this many more cycles, and returns what it output.
 pub fn Core.run(edit self, max_cycles: Size) -> List<u32> {
+  claim @strays == old @strays
+  claim if @strays == :one { result.is_empty() }
+
   var outputs = List<u32>()
   for _ in 0..max_cycles {
     if @state != :running { break }
@@ -120,7 +152,9 @@ spec fn Core.is_at(self, instruction: Instruction) -> Bool { @image.code.get(@pc
 
 inline fn Core.go_on(edit self, instruction: Instruction) {
   proved require @is_at(instruction) and instruction.opcode.continues
+  proved require if instruction.opcode == :check { @signature == instruction.operand }
 
+  proof folding_keeps_apart(instruction, @image.signatures[@pc], @signature)
   @passed_check = if instruction.opcode == :check { @pc } else { none }
   @signature = instruction.fold_continuing(@signature)
   @pc += 1
@@ -130,6 +164,7 @@ inline fn Core.go_on(edit self, instruction: Instruction) {
 inline fn Core.jump(edit self, instruction: Instruction) -> u32? {
   proved require @is_at(instruction) and instruction.opcode.jumps
 
+  proof folding_keeps_apart(instruction, @image.signatures[@pc], @signature)
   @passed_check = none
   @signature = instruction.fold_jumping(@signature)
   @pc = instruction.target
@@ -137,7 +172,8 @@ inline fn Core.jump(edit self, instruction: Instruction) -> u32? {
 }
 
 inline fn Core.stop(edit self, state: State) -> u32? {
-  proved require if state is :trapped(trap) { trap == :outside_memory }
+  proved require if @strays == :zero and state is :trapped(trap) { trap == :outside_memory }
+  proved require if @strays == :one { state != :halted }
 
   @state = state
   none

@@ -50,3 +50,48 @@ test "the core stops when its input runs out" {
   var core = Core(image, inputs)
   expect core.run(100) == [4, 5] and core.state == :out_of_input
 }
+
+// This assembles to 0 set, 1 add, 2 check, 3 output, 4 check, 5 output, 6 check and 7 halt.
+const two_outputs: List<Operation> = [:set(:r1, 7), :add(:r1, :r1), :output(:r1), :output(:r0)]
+
+// Returns all of the outputs, how the run ended, and where.
+fn disturbed(cycle: Size, faults: [Fault]) -> (List<u32>, State, Address) {
+  image = straight(two_outputs)
+  var core = Core(image)
+  var outputs = core.run(cycle)
+  for fault in faults { core.disturb(fault) }
+  outputs += core.run(100)
+  (outputs, core.state, core.pc)
+}
+
+test "a skipped or repeated instruction fails the next check" {
+  expect disturbed(1, [:skip]) == ([], :trapped(:wrong_signature), 2)
+  expect disturbed(2, [:jump(1)]) == ([], :trapped(:wrong_signature), 2)
+  expect disturbed(3, [:skip]) == ([], :trapped(:wrong_signature), 4)
+  expect disturbed(4, [:jump(0)]) == ([14], :trapped(:wrong_signature), 2)
+}
+
+test "an output whose check is skipped has no effect" {
+  expect disturbed(2, [:skip]) == ([], :trapped(:unchecked), 3)
+}
+
+test "a passed check doesn't clear another output, or its own twice" {
+  expect disturbed(3, [:jump(5)]) == ([], :trapped(:unchecked), 5)
+  expect disturbed(4, [:jump(3)]) == ([14], :trapped(:unchecked), 3)
+}
+
+test "a stray jump can't end the program early" {
+  expect disturbed(0, [:jump(7)]) == ([], :trapped(:unchecked), 7)
+  expect disturbed(0, [:jump(6)]) == ([], :trapped(:wrong_signature), 6)
+}
+
+test "leaving the program traps" {
+  expect disturbed(7, [:skip]) == ([14, 0], :trapped(:outside_program), 8)
+  expect disturbed(1, [:jump(0xffff)]) == ([], :trapped(:outside_program), 0xffff)
+}
+
+test "faults that leave the counter where it was do nothing" {
+  expect disturbed(3, [:jump(3)]) == ([14, 0], :halted, 7)
+  expect disturbed(0, [:jump(0xffff), :skip]) == ([14, 0], :halted, 7)
+  expect disturbed(8, [:skip]) == ([14, 0], :halted, 7)
+}

@@ -86,10 +86,13 @@ fn stir(value: u32) -> u32 { (value *% multiplier).rotate_left(15) }
 
 // No instruction can turn a wrong signature into the right one.
 pub proof fn folding_keeps_apart(instruction: Instruction, right: Signature, wrong: Signature) {
-  require right != wrong
+  claim if right != wrong {
+    instruction.fold_jumping(right) != instruction.fold_jumping(wrong)
+  }
 
-  claim instruction.fold_jumping(right) != instruction.fold_jumping(wrong)
-  claim instruction.fold_continuing(right) != instruction.fold_continuing(wrong)
+  claim if right != wrong {
+    instruction.fold_continuing(right) != instruction.fold_continuing(wrong)
+  }
 
   header = instruction.header()
   stirring_keeps_apart(right ^ header, wrong ^ header)
@@ -97,9 +100,7 @@ pub proof fn folding_keeps_apart(instruction: Instruction, right: Signature, wro
 }
 
 proof fn stirring_keeps_apart(x: u32, y: u32) {
-  require x != y
-
-  claim stir(x) != stir(y)
+  claim if x != y { stir(x) != stir(y) }
 
   // Multiplying by the inverse, modulo 2^32, gives each value back.
   prove (x *% multiplier) *% 0x0e8b_2f51 == x

@@ -1,0 +1,73 @@
+// The package's promises, each as a function that makes the real calls. This file is only here for
+// its proofs, and the package's users can't import it.
+
+import ./arrive { Core, Fault, Image }
+
+// An undisturbed program never fails a check, whatever its inputs and however long it runs.
+pub fn undisturbed_programs_pass(image: Image, inputs: [u32], cycles: Size) -> Bool {
+  claim result
+
+  var core = Core(image, inputs)
+  _ = core.run(cycles)
+  core.state is :running | :halted | :out_of_input | :trapped(:outside_memory)
+}
+
+// Nor is any of its outputs held back.
+pub fn undisturbed_outputs_take_effect(image: Image, inputs: [u32], cycles: Size) -> Bool {
+  claim result
+
+  var core = Core(image, inputs)
+  _ = core.run(cycles)
+  next = core.image.code[core.pc]
+  if core.state != :running or next.opcode != :output { return true }
+  value = core.registers[Int(next.a)]
+  core.step() == value
+}
+
+// Whatever faults strike, a step only outputs if the step before it executed the check at the
+// address before it, and the signature was the one that's expected there.
+pub fn outputs_follow_their_checks(edit core: Core, faults: [Fault]) -> Bool {
+  claim result
+
+  (check_address, checked_signature) = (core.pc, core.signature)
+  _ = core.step()
+  for fault in faults { core.disturb(fault) }
+  output_address = core.pc
+  if core.step() is none { return true }
+
+  core.image.code[output_address].opcode == :output
+    and Int(check_address) + 1 == output_address
+    and core.image.code[check_address].opcode == :check
+    and checked_signature == core.image.signatures[check_address]
+}
+
+// The first step has no check before it, so it never outputs.
+pub fn the_first_step_is_silent(image: Image, inputs: [u32], faults: [Fault]) -> Bool {
+  claim result
+
+  var core = Core(image, inputs)
+  for fault in faults { core.disturb(fault) }
+  core.step() is none
+}
+
+// After one skip or stray jump, nothing is output, the program doesn't halt as if all were well,
+// and any check that it reaches traps.
+pub fn one_fault_never_gets_past(
+  image: Image,
+  inputs: [u32],
+  before: Size,
+  fault: Fault,
+  after: Size,
+) -> Bool {
+  claim result
+
+  var core = Core(image, inputs)
+  _ = core.run(before)
+  if core.state != :running or fault == :jump(core.pc) { return true }
+  core.disturb(fault)
+  if not core.run(after).is_empty() or core.state == :halted { return false }
+
+  if core.state != :running or core.image.code.get(core.pc)?.opcode != :check { return true }
+  _ = core.step()
+  core.state == :trapped(:wrong_signature)
+}
