@@ -5,6 +5,7 @@ pub module
 
 import ./src/blocks
 import ./src/core
+import ./src/experiment
 import ./src/image
 import ./src/instruction
 import ./src/layout
@@ -30,6 +31,14 @@ pub type Core = core.Core
 pub type Fault = core.Fault
 pub type State = core.State
 pub type Trap = core.Trap
+
+// Injecting glitches.
+pub type CycleLimit = experiment.CycleLimit
+pub type Detection = experiment.Detection
+pub type Experiment = experiment.Experiment
+pub type Glitch = experiment.Glitch
+pub type Trial = experiment.Trial
+pub type Verdict = experiment.Verdict
 
 // Lays out a program with its checks, works out the signature that's expected at each address, and
 // adds corrections where routes join. The program starts at its first block.

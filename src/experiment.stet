@@ -1,0 +1,87 @@
+// Injects glitches into runs of a program, and reports which were caught and how quickly.
+
+import ./core { Core, Fault, State, Trap }
+import ./image { Image }
+
+// The fault strikes once `cycle` instructions have been executed.
+pub data Glitch { cycle: Size, fault: Fault }
+
+// The latency counts the cycles after the glitch, including the one that trapped.
+pub data Detection { trap: Trap, latency: Int }
+
+pub type Verdict =
+  // The glitch came after the run had ended, or sent the core where it was going anyway.
+  | no_effect
+  | caught(Detection)
+  // The core went astray, and hadn't trapped when the run ended in this state.
+  | missed(State)
+
+pub data Trial { verdict: Verdict, outputs: List<u32> }
+
+pub type CycleLimit = Size where it > 0
+
+// A program and its inputs, and what an undisturbed run of them does.
+pub type Experiment {
+  pub readonly image: Image,
+  pub readonly inputs: List<u32>,
+  pub readonly max_cycles: CycleLimit,
+  pub readonly outputs: List<u32>,
+  pub readonly final_state: State,
+}
+
+// A controller may loop forever, and so may one that has gone astray, so every run is cut off after
+// `max_cycles`.
+pub fn Experiment.new(
+  take image: Image,
+  take inputs: List<u32>,
+  max_cycles: CycleLimit,
+) -> Experiment {
+  var core = Core(image, inputs)
+  outputs = core.run(max_cycles)
+  final_state = core.state
+  Experiment { image, inputs, max_cycles, outputs, final_state }
+}
+
+// Makes one run in which all of these glitches strike. They may be in any order, and the latency is
+// counted from the first that has an effect.
+pub fn Experiment.inject(self, glitches: [Glitch]) -> Trial {
+  var core = Core(@image, @inputs), outputs = List<u32>(), strayed_at: Int? = none
+  due = glitches.filter(glitch => glitch.cycle < @max_cycles).sorted_by(glitch => glitch.cycle)
+  for together in due.chunks_by(glitch => glitch.cycle) {
+    outputs += core.run(together[0].cycle - core.cycles)
+    intended = core.pc
+    for glitch in together { core.disturb(glitch.fault) }
+    if core.pc != intended and strayed_at is none { strayed_at = core.cycles }
+  }
+
+  outputs += core.run(@max_cycles - core.cycles)
+  Trial { verdict: strayed_at.map(cycle => judge(core, cycle)) else :no_effect, outputs }
+}
+
+// Gives each glitch a run of its own, and returns their verdicts in the same order.
+pub fn Experiment.inject_each(self, glitches: [Glitch]) -> List<Verdict> {
+  var order = List.filled_by(glitches.size, index => index)
+  order.sort_by_int(index => glitches[index].cycle)
+
+  // The runs are all alike until their glitches strike, so each is forked from one undisturbed
+  // core.
+  var verdicts = List.filled(glitches.size, Verdict.no_effect), undisturbed = Core(@image, @inputs)
+  for index in order {
+    glitch = glitches[index]
+    if glitch.cycle >= @max_cycles { break }
+    _ = undisturbed.run(glitch.cycle - undisturbed.cycles)
+
+    var core = copy undisturbed
+    core.disturb(glitch.fault)
+    if core.pc == undisturbed.pc { continue }
+    _ = core.run(@max_cycles - glitch.cycle)
+    verdicts[index] = judge(core, glitch.cycle)
+  }
+
+  verdicts
+}
+
+fn judge(core: Core, strayed_at: Int) -> Verdict {
+  :trapped(trap) = core.state else return :missed(core.state)
+  :caught(Detection { trap, latency: core.cycles - strayed_at })
+}

@@ -1,0 +1,61 @@
+import ../arrive { Block, Checks, assemble }
+
+// Counts up to its input. With checks only at outputs, that's 0 input, 1 add_constant,
+// 2 branch_equal, 3 jump, 4 check, 5 output, 6 check and 7 halt.
+fn count_to_three(checks: Checks) -> Experiment {
+  program = [
+    Block { name: "start", body: [:input(:r1)], exit: :jump("count") },
+    Block {
+      name: "count",
+      body: [:add_constant(:r2, 1)],
+      exit: :branch(:equal(:r2, :r1), "done", "count"),
+    },
+    Block { name: "done", body: [:output(:r2)], exit: :halt },
+  ]
+
+  Experiment(assemble(program, checks), [3], max_cycles: 100)
+}
+
+fn skip_at(cycle: Size) -> Glitch { Glitch { cycle, fault: :skip } }
+
+fn caught(trap: Trap, latency: Int) -> Verdict { :caught(Detection { trap, latency }) }
+
+test "a run with no glitches is the undisturbed one" {
+  experiment = count_to_three(:outputs)
+  expect experiment.outputs == [3] and experiment.final_state == :halted
+  expect experiment.inject([]) == Trial { verdict: :no_effect, outputs: [3] }
+  expect experiment.inject_each([]) == []
+}
+
+test "verdicts come in the order of their glitches" {
+  glitches = [
+    skip_at(9),
+    skip_at(1),
+    skip_at(13),
+    Glitch { cycle: 1, fault: :jump(0) },
+    Glitch { cycle: 1, fault: :jump(1) },
+    skip_at(1 << 56),
+  ]
+
+  expect count_to_three(:outputs).inject_each(glitches) == [
+    caught(:unchecked, 1),
+    caught(:wrong_signature, 11),
+    :no_effect,
+    :missed(:out_of_input),
+    :no_effect,
+    :no_effect,
+  ]
+}
+
+test "a loop that overshoots its end is only caught if it has a check" {
+  expect count_to_three(:outputs).inject([skip_at(0)]).verdict == :missed(:running)
+  expect count_to_three(:loops).inject([skip_at(0)]).verdict == caught(:wrong_signature, 2)
+}
+
+test "latency is counted from the first glitch that has an effect" {
+  undone = [skip_at(0), Glitch { cycle: 0, fault: :jump(0) }]
+  burst = [Glitch { cycle: 5, fault: :jump(5) }, skip_at(1), undone[0], undone[1]]
+  expect count_to_three(:outputs).inject(undone) == Trial { verdict: :no_effect, outputs: [3] }
+  expect count_to_three(:outputs).inject(burst)
+    == Trial { verdict: caught(:unchecked, 5), outputs: [] }
+}
