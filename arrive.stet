@@ -9,6 +9,7 @@ import ./src/experiment
 import ./src/image
 import ./src/instruction
 import ./src/layout
+import ./src/report
 
 // Writing a program.
 pub type Block = blocks.Block
@@ -33,10 +34,12 @@ pub type State = core.State
 pub type Trap = core.Trap
 
 // Injecting glitches.
+pub type Cost = report.Cost
 pub type CycleLimit = experiment.CycleLimit
 pub type Detection = experiment.Detection
 pub type Experiment = experiment.Experiment
 pub type Glitch = experiment.Glitch
+pub type Summary = report.Summary
 pub type Trial = experiment.Trial
 pub type Verdict = experiment.Verdict
 

@@ -1,7 +1,9 @@
 // Injects glitches into runs of a program, and reports which were caught and how quickly.
 
+import random
 import ./core { Core, Fault, State, Trap }
 import ./image { Image }
+import ./report { Cost }
 
 // The fault strikes once `cycle` instructions have been executed.
 pub data Glitch { cycle: Size, fault: Fault }
@@ -27,6 +29,7 @@ pub type Experiment {
   pub readonly max_cycles: CycleLimit,
   pub readonly outputs: List<u32>,
   pub readonly final_state: State,
+  pub readonly cost: Cost,
 }
 
 // A controller may loop forever, and so may one that has gone astray, so every run is cut off after
@@ -39,7 +42,30 @@ pub fn Experiment.new(
   var core = Core(image, inputs)
   outputs = core.run(max_cycles)
   final_state = core.state
-  Experiment { image, inputs, max_cycles, outputs, final_state }
+  cost = Cost {
+    instructions: image.code.size,
+    checks: image.check_count(),
+    corrections: image.correction_count(),
+    cycles: core.cycles,
+    check_cycles: core.check_cycles,
+  }
+
+  Experiment { image, inputs, max_cycles, outputs, final_state, cost }
+}
+
+// A skip of each instruction that the undisturbed run executes.
+pub fn Experiment.every_skip(self) -> List<Glitch> {
+  List.filled_by(@cost.cycles, cycle => Glitch { cycle, fault: :skip })
+}
+
+// Stray jumps, spread evenly over the run's cycles and the program's addresses. None leaves the
+// program, since catching those takes no checks. The same seed gives the same glitches.
+pub fn Experiment.random_jumps(self, count: Size, seed: Int) -> List<Glitch> {
+  var rng = random.new(seed)
+  List.filled_by(count, _ => Glitch {
+    cycle: rng.below(@cost.cycles),
+    fault: :jump(u16(rng.below(@image.code.size))),
+  })
 }
 
 // Makes one run in which all of these glitches strike. They may be in any order, and the latency is

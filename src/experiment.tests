@@ -59,3 +59,26 @@ test "latency is counted from the first glitch that has an effect" {
   expect count_to_three(:outputs).inject(burst)
     == Trial { verdict: caught(:unchecked, 5), outputs: [] }
 }
+
+test "a check in a loop costs one instruction, and a cycle on each trip" {
+  expect count_to_three(:outputs).cost
+    == Cost { instructions: 8, checks: 2, corrections: 1, cycles: 13, check_cycles: 2 }
+  expect count_to_three(:loops).cost
+    == Cost { instructions: 9, checks: 3, corrections: 1, cycles: 16, check_cycles: 5 }
+}
+
+test "checks are all that a policy adds" {
+  cost = count_to_three(each(Checks.all)).cost
+  expect cost.instructions - cost.checks == 6 and cost.cycles - cost.check_cycles == 11
+}
+
+test "the ready-made glitches cover the whole run and the whole program" {
+  experiment = count_to_three(:outputs)
+  expect experiment.every_skip() == List.filled_by(13, cycle => skip_at(cycle))
+
+  jumps = experiment.random_jumps(2000, seed: 1)
+  expect jumps.all(glitch => glitch.cycle < 13 and glitch.fault is :jump(0..=7))
+  expect Set.of(jumps).size == 13 * 8
+  expect jumps == experiment.random_jumps(2000, seed: 1)
+  expect jumps != experiment.random_jumps(2000, seed: 2)
+}

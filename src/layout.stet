@@ -8,7 +8,7 @@ import ./instruction { Instruction, max_instructions }
 pub type Checks =
   // No others, so a loop with no output can run astray forever.
   | outputs
-  // One on each trip round a loop, so a glitch always meets a check.
+  // One on each trip round a loop, so a core that keeps running always meets a check.
   | loops
   // One at the end of each block.
   | blocks

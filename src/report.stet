@@ -1,0 +1,54 @@
+// What a program's checks cost, and what they catch.
+
+import ./experiment { Verdict }
+
+// The size of a program, and the time that an undisturbed run took. Both include the checks.
+// Corrections cost neither, since they ride in the spare operands of jumps and branches.
+pub data Cost {
+  instructions: Size,
+  checks: Size,
+  corrections: Size,
+  cycles: Int,
+  check_cycles: Int,
+}
+
+// The fraction of the code that is checks, from 0 to 1.
+pub fn Cost.code_share(self) -> F64 { F64(@checks) / F64(@instructions) }
+
+// The fraction of the run that was spent on checks, from 0 to 1.
+pub fn Cost.time_share(self) -> F64 { F64(@check_cycles) / F64(@cycles) }
+
+// How many glitches got each verdict. The latencies are of those that were caught.
+pub data Summary {
+  caught: Int = 0,
+  missed: Int = 0,
+  no_effect: Int = 0,
+  total_latency: Int = 0,
+  worst_latency: Int? = none,
+}
+
+pub fn Summary.of(verdicts: [Verdict]) -> Summary {
+  claim result.caught == verdicts.count(verdict => verdict is :caught(_))
+  claim result.missed == verdicts.count(verdict => verdict is :missed(_))
+  claim result.caught + result.missed + result.no_effect == verdicts.size
+
+  var summary = Summary {}
+  for verdict in verdicts {
+    match verdict {
+      :no_effect => summary.no_effect += 1
+      :missed(_) => summary.missed += 1
+      :caught(detection) => {
+        summary.caught += 1
+        summary.total_latency += detection.latency
+        summary.worst_latency = max(detection.latency, summary.worst_latency else detection.latency)
+      }
+    }
+  }
+
+  summary
+}
+
+// Returns none if nothing was caught.
+pub fn Summary.mean_latency(self) -> F64? {
+  if @caught == 0 { none } else { F64(@total_latency) / F64(@caught) }
+}

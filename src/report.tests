@@ -1,0 +1,24 @@
+import ./experiment { Detection }
+
+test "only the glitches that were caught have a latency" {
+  summary = Summary.of([
+    :caught(Detection { trap: :wrong_signature, latency: 4 }),
+    :missed(:running),
+    :no_effect,
+    :caught(Detection { trap: :unchecked, latency: 1 }),
+  ])
+
+  expect summary
+    == Summary { caught: 2, missed: 1, no_effect: 1, total_latency: 5, worst_latency: 4 }
+  expect summary.mean_latency() == 2.5
+}
+
+test "there's no latency if nothing was caught" {
+  summary = Summary.of([:missed(:running)])
+  expect summary.mean_latency() is none and summary.worst_latency is none
+}
+
+test "a share is of the whole, checks included" {
+  cost = Cost { instructions: 8, checks: 2, corrections: 1, cycles: 10, check_cycles: 5 }
+  expect cost.code_share() == 0.25 and cost.time_share() == 0.5
+}

@@ -1,0 +1,135 @@
+import arrive { Checks, Detection, Experiment, Fault, Glitch, State, Trial, Verdict, assemble }
+import random
+import ./programs { sample }
+
+const max_cycles = 300
+
+// A plain processor, which knows only the encoded words and the first signature.
+data Machine {
+  words: List<u64>,
+  inputs: List<u32>,
+  signature: u32,
+  pc: Int = 0,
+  executed: List<Int> = [],
+  registers: List<u32> = List.filled(16, u32(0)),
+  memory: List<u32> = List.filled(256, u32(0)),
+  outputs: List<u32> = [],
+}
+
+fn Machine.step(edit self) -> State {
+  word = @words.get(@pc) else return :trapped(:outside_program)
+  (code, a, b) = (word >> 56, Int((word >> 52) & 15), Int((word >> 48) & 15))
+  (x, y, operand) = (@registers[a], @registers[b], u32.wrap(word))
+
+  follows_check = @executed.last() == @pc - 1 and @words[@pc - 1] >> 56 == 0x10
+  if code is 0x0f | 0x14 and not follows_check { return :trapped(:unchecked) }
+  if code is 0x0c | 0x0d and y +% operand > 255 { return :trapped(:outside_memory) }
+  if code == 0x10 and @signature != operand { return :trapped(:wrong_signature) }
+  if code == 0x0e and @inputs.is_empty() { return :out_of_input }
+  if code == 0x14 { return :halted }
+
+  results = [operand, y, x +% operand, x +% y, x -% y, x *% y, x & y, x | y, x ^ y]
+  if code <= 0x09 { @registers[a] = results[Int(code) - 1] }
+  if code == 0x0a { @registers[a] = x <<% (y % 32) }
+  if code == 0x0b { @registers[a] = x >> (y % 32) }
+  if code == 0x0c { @registers[a] = @memory[y +% operand] }
+  if code == 0x0d { @memory[y +% operand] = x }
+  if code == 0x0e { @registers[a] = @inputs.remove(0) }
+  if code == 0x0f { @outputs.push(x) }
+
+  is_taken = (code == 0x11 and x == y) or (code == 0x12 and x < y) or code == 0x13
+  folded = if code is 0x11 | 0x12 and not is_taken { ~word & 0xffff_ffff_0000_0000 } else { word }
+  product = (@signature ^ u32(folded >> 32)) *% 0x9e37_79b1
+  @signature = ((product <<% 15) | (product >> 17)) ^ u32.wrap(folded)
+  @executed.push(@pc)
+  @pc = if is_taken { Int((word >> 32) & 0xffff) } else { @pc + 1 }
+  :running
+}
+
+fn plain_trial(experiment: Experiment, glitches: [Glitch]) -> Trial {
+  var state = State.running, latency: Int? = none
+  var machine = Machine {
+    words: experiment.image.code.map(instruction => instruction.word()),
+    inputs: experiment.inputs,
+    signature: experiment.image.signatures[0],
+  }
+
+  for cycle in 0..max_cycles {
+    intended = machine.pc
+    for glitch in glitches.filter(glitch => glitch.cycle == cycle) {
+      machine.pc = if glitch.fault is :jump(address) {
+        Int(address)
+      } else {
+        (machine.pc + 1) % 65_536
+      }
+    }
+
+    if latency is not none or machine.pc != intended { latency = (latency else 0) + 1 }
+    state = machine.step()
+    if state != :running { break }
+  }
+
+  cycles = latency else return Trial { verdict: :no_effect, outputs: machine.outputs }
+  verdict: Verdict = match state {
+    :trapped(trap) => :caught(Detection { trap, latency: cycles })
+    else => :missed(state)
+  }
+
+  Trial { verdict, outputs: machine.outputs }
+}
+
+fn any_experiment(seed: u64, checks: Checks) -> Experiment {
+  drawn = sample(seed)
+  Experiment(assemble(drawn.program, checks), drawn.inputs, max_cycles)
+}
+
+// Many share a cycle, some come about when the run is cut off, and a few leave the program.
+fn any_glitches(seed: u64, experiment: Experiment, count: Size) -> List<Glitch> {
+  var rng = random.stream(seed, 1)
+  List.filled_by(count, _ => {
+    cycle = [rng.below(4), rng.below(40), max_cycles - 3 + rng.below(6)][rng.below(3)]
+    address = u16(rng.below(experiment.image.code.size + 2))
+    Glitch { cycle, fault: if rng.chance(0.3) { :skip } else { :jump(address) } }
+  })
+}
+
+test "single glitches get the verdicts that a plain processor gives" (seed: u64, checks: Checks) {
+  experiment = any_experiment(seed, checks)
+  glitches = any_glitches(seed, experiment, 20)
+  expect experiment.inject_each(glitches)
+    == glitches.map(glitch => plain_trial(experiment, [glitch]).verdict)
+}
+
+test "so does a burst of them in one run" (seed: u64, checks: Checks, count: u8) {
+  experiment = any_experiment(seed, checks)
+  glitches = any_glitches(seed, experiment, count % 8)
+  expect experiment.inject(glitches) == plain_trial(experiment, glitches)
+}
+
+test "one glitch never leads to a wrong output" (seed: u64, checks: Checks) {
+  experiment = any_experiment(seed, checks)
+  for glitch in any_glitches(seed, experiment, 20) {
+    outputs = experiment.inject([glitch]).outputs
+    expect outputs == experiment.outputs.first_items(outputs.size)
+  }
+}
+
+test "with checks in its loops, a stray jump to any address is soon caught" (seed: u64, cycle: u8) {
+  checks = each(Checks.loops, Checks.blocks, Checks.instructions)
+
+  // A core that runs out of input stops short of its next check, so this one has enough.
+  drawn = sample(seed)
+  inputs = drawn.inputs + List.filled(max_cycles, u32(1))
+  experiment = Experiment(assemble(drawn.program, checks), inputs, max_cycles)
+  size = experiment.image.code.size
+  limit = match checks {
+    :instructions => 2
+    :blocks => 8  // A branch and a jump, and then a sample's five operations and their check.
+    else => size + 2
+  }
+
+  jumps = List.filled_by(size + 1, at => Glitch { cycle: cycle % 50, fault: :jump(u16(at)) })
+  for verdict in experiment.inject_each(jumps) {
+    expect verdict is :no_effect or (verdict is :caught(detection) and detection.latency <= limit)
+  }
+}
