@@ -16,6 +16,17 @@ pub type Trap =
   // A load or a store named a word that isn't there.
   | outside_memory
 
+Trap is Shown {
+  fn text(self) -> Text {
+    match self {
+      :wrong_signature => "wrong signature"
+      :unchecked => "output or halt without its check"
+      :outside_program => "outside the program"
+      :outside_memory => "outside the data memory"
+    }
+  }
+}
+
 pub type State = running | halted | out_of_input | trapped(Trap)
 
 // What noise can do to the program counter, between two instructions.

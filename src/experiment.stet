@@ -18,6 +18,16 @@ pub type Verdict =
   // The core went astray, and hadn't trapped when the run ended in this state.
   | missed(State)
 
+Verdict is Shown {
+  fn text(self) -> Text {
+    match self {
+      :no_effect => "no effect"
+      :caught(found) => "caught in {found.latency.with_noun("cycle", "cycles")} ({found.trap})"
+      :missed(state) => "missed ({state})"
+    }
+  }
+}
+
 pub data Trial { verdict: Verdict, outputs: List<u32> }
 
 pub type CycleLimit = Size where it > 0

@@ -154,3 +154,13 @@ pub fn Image.check_count(self) -> Size { @code.count(instruction => instruction.
 pub fn Image.correction_count(self) -> Size {
   @code.count(instruction => instruction.opcode.jumps and instruction.operand != 0)
 }
+
+// A line for each instruction: its address, the signature that's expected there, and its text.
+pub fn Image.listing(self) -> Text {
+  var lines = ""
+  for at, instruction in @code {
+    lines.add("{"{at}".pad_start(5)}  {@signatures[at].hex(8)}  {instruction}\n")
+  }
+
+  lines
+}

@@ -59,6 +59,23 @@ pub data Instruction {
   operand: u32 = 0,
 }
 
+Instruction is Shown {
+  fn text(self) -> Text {
+    correction = if @operand == 0 { "" } else { ", correct by {@operand.hex(8)}" }
+    match @opcode {
+      :set | :add_constant => "{@opcode} {@a}, {@operand}"
+      :move | :add | :subtract | :multiply | :bit_and | :bit_or | :bit_xor | :shift_left
+        | :shift_right => "{@opcode} {@a}, {@b}"
+      :load | :store => "{@opcode} {@a}, [{@b} + {@operand}]"
+      :input | :output => "{@opcode} {@a}"
+      :check => "check {@operand.hex(8)}"
+      :branch_equal | :branch_less => "{@opcode} {@a}, {@b} to {@target}{correction}"
+      :jump => "jump to {@target}{correction}"
+      :halt => "halt"
+    }
+  }
+}
+
 // From the top bit down: opcode (8 bits), a (4), b (4), target (16) and operand (32).
 pub fn Instruction.word(self) -> u64 { (u64(@header()) << 32) | u64(@operand) }
 
