@@ -1,0 +1,47 @@
+// Times the core, a large batch of glitches, and a program that fills the memory.
+
+import arrive { Block, Core, Experiment, Summary, assemble }
+import ../demo/relay
+
+fn timed(work: fn() -> Text fails arrive.ProgramError) {
+  start = Clock.monotonic()
+  done = work()
+  Console.print("{done} in {(Clock.monotonic() - start).ms()} ms")
+}
+
+// Each of these blocks may skip the next, so nearly all of them are joins.
+fn full_memory() -> List<Block> {
+  count = 32_767
+  var program = List.filled_by(count, index => Block {
+    name: "b{index}",
+    body: [:add_constant(:r1, 0x9000_0000)],
+    exit: :branch(:equal(:r1, :r0), "b{min(index + 2, count)}", "b{index + 1}"),
+  })
+
+  program.push(Block { name: "b{count}", exit: :halt })
+  program
+}
+
+fn time_jumps(experiment: Experiment, count: Size) {
+  glitches = experiment.random_jumps(count, seed: 1)
+  timed(() => {
+    summary = Summary.of(experiment.inject_each(glitches))
+    "Caught {summary.caught.with_commas()} stray jumps and missed {summary.missed}"
+  })
+}
+
+fn main() {
+  image = assemble(relay.program)
+  readings = relay.readings(20_000_000)
+  timed(() => {
+    var core = Core(image, readings)
+    _ = core.run(1 << 40)
+    "Ran the relay for {core.cycles.with_commas()} cycles"
+  })
+
+  time_jumps(Experiment(image, relay.readings(100_000), max_cycles: 1 << 40), 5_000_000)
+
+  program = full_memory()
+  timed(() => "Assembled {assemble(program).code.size.with_commas()} instructions")
+  time_jumps(Experiment(assemble(program), [], max_cycles: 1 << 40), 5_000)
+}
