@@ -167,7 +167,7 @@ inline fn Core.go_on(edit self, instruction: Instruction) {
 
   proof folding_keeps_apart(instruction, @image.signatures[@pc], @signature)
   @passed_check = if instruction.opcode == :check { @pc } else { none }
-  @signature = instruction.fold_continuing(@signature)
+  @signature = @image.fold_continuing_at(@pc, @signature)
   @pc += 1
 }
 

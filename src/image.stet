@@ -1,10 +1,16 @@
 // Signs machine code: works out the signature that's expected at each address, and fills in the
 // checks and corrections to match.
 
-import ./instruction { Instruction, Signature, max_instructions }
+import ./instruction { Address, Imprint, Instruction, Signature, max_instructions }
 
 // A signed program, ready to run. `signatures[at]` is expected just before `code[at]` executes.
-pub type Image { pub readonly code: List<Instruction>, pub readonly signatures: List<Signature> }
+pub type Image {
+  pub readonly code: List<Instruction>,
+  pub readonly signatures: List<Signature>,
+  // These save the core from encoding each instruction as it runs.
+  imprints: List<Imprint>,
+}
+  claim @imprints == @code.map(instruction => instruction.continuing_imprint())
   claim is_well_formed(@code) and @signatures.size == @code.size
   // Every route into an address, and so into a join, arrives with that address's signature.
   claim every at, instruction in @code {
@@ -59,7 +65,9 @@ pub fn sign(code: [Instruction]) -> Image {
   for seed in 0..=u32.max_value() {
     signatures = expected_signatures(code, u32(seed))
     if has_no_repeats(signatures) {
-      return Image { code: with_operands(code, signatures), signatures }
+      signed = with_operands(code, signatures)
+      imprints = signed.map(instruction => instruction.continuing_imprint())
+      return Image { code: signed, signatures, imprints }
     }
   }
 
@@ -147,6 +155,13 @@ fn has_no_repeats(signatures: [Signature]) -> Bool {
   }
 
   true
+}
+
+internal fn Image.fold_continuing_at(self, at: Address, signature: Signature) -> Signature {
+  require at < @code.size
+  claim result == @code[at].fold_continuing(signature)
+
+  @imprints[at].fold(signature)
 }
 
 pub fn Image.check_count(self) -> Size { @code.count(instruction => instruction.opcode == :check) }

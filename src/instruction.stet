@@ -83,17 +83,31 @@ fn Instruction.header(self) -> u32 {
   (u32(@opcode.code) << 24) | (u32(Int(@a)) << 20) | (u32(Int(@b)) << 16) | u32(@target)
 }
 
-// The signature after this instruction, when control passes to its target. The operand goes in
-// last, so a correction can turn the result into any signature that's wanted.
+// The signature after this instruction, when control passes to its target.
 pub fn Instruction.fold_jumping(self, signature: Signature) -> Signature {
-  stir(signature ^ @header()) ^ @operand
+  @jumping_imprint().fold(signature)
 }
 
-// The signature after this instruction, when control passes to the next address. A branch that
-// isn't taken leaves out its correction and inverts its header, so that its two arms differ even
-// when the correction is zero.
+// The signature after this instruction, when control passes to the next address.
 pub fn Instruction.fold_continuing(self, signature: Signature) -> Signature {
-  if @opcode.jumps { stir(signature ^ ~@header()) } else { stir(signature ^ @header()) ^ @operand }
+  @continuing_imprint().fold(signature)
+}
+
+fn Instruction.jumping_imprint(self) -> Imprint { Imprint { header: @header(), operand: @operand } }
+
+// A branch that isn't taken leaves out its correction and inverts its header, so that its two arms
+// differ even when the correction is zero.
+internal fn Instruction.continuing_imprint(self) -> Imprint {
+  if @opcode.jumps { return Imprint { header: ~@header(), operand: 0 } }
+  Imprint { header: @header(), operand: @operand }
+}
+
+// The bits that an executed instruction contributes to the signature.
+internal data Imprint { header: u32, operand: u32 }
+
+// The operand goes in last, so a correction can turn the result into any signature that's wanted.
+internal fn Imprint.fold(self, signature: Signature) -> Signature {
+  stir(signature ^ @header) ^ @operand
 }
 
 // It's odd, so no two values give the same product.
@@ -111,9 +125,14 @@ pub proof fn folding_keeps_apart(instruction: Instruction, right: Signature, wro
     instruction.fold_continuing(right) != instruction.fold_continuing(wrong)
   }
 
-  header = instruction.header()
-  stirring_keeps_apart(right ^ header, wrong ^ header)
-  stirring_keeps_apart(right ^ ~header, wrong ^ ~header)
+  imprinting_keeps_apart(instruction.jumping_imprint(), right, wrong)
+  imprinting_keeps_apart(instruction.continuing_imprint(), right, wrong)
+}
+
+proof fn imprinting_keeps_apart(imprint: Imprint, right: Signature, wrong: Signature) {
+  claim if right != wrong { imprint.fold(right) != imprint.fold(wrong) }
+
+  stirring_keeps_apart(right ^ imprint.header, wrong ^ imprint.header)
 }
 
 proof fn stirring_keeps_apart(x: u32, y: u32) {
