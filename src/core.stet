@@ -1,6 +1,8 @@
 // The processor. It folds each instruction into a running signature, and traps when a check finds
 // that wrong or an output comes without its check.
 
+must only panic explicitly
+
 import ./image { Image }
 import ./instruction { Address, Instruction, Signature, folding_keeps_apart }
 
