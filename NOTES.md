@@ -14,3 +14,13 @@
 4. After a single skip or stray jump, nothing more is output, and the next check traps.
 5. Checks and corrections never change what a program computes.
 6. What's reported of a glitch, and of the checks' cost, is what a run of the core really gives.
+
+## Other rules
+- The assembler chooses the order of the blocks in memory, and leaves out those that can't be reached.
+- Registers and data start at zero. Arithmetic wraps, and so does a skip at the last of the 65,536 addresses.
+- A fault strikes between two instructions and takes no cycle. It does nothing to a core that has stopped.
+- Reading past the last input stops the core, and isn't a trap.
+- Any trap after a glitch counts as catching it, even a bad load or store that the program would have made anyway.
+- A glitch is missed if the input or `max_cycles` runs out before a trap, even if a later check would have caught it.
+- Glitches in the same cycle strike in the order given, and have no effect if they leave the counter where it was.
+- Latency runs from the first glitch that has an effect, and includes the cycle that traps.
