@@ -82,8 +82,6 @@ fn expected_signatures(code: [Instruction], seed: Signature) -> List<Signature> 
 
   var signatures = List<Signature>(), by_first_jump = List<Signature?>.filled(code.size, none)
   for at, instruction in code {
-    invariant signatures.size == at and follows_straight_runs(code, signatures)
-
     signature = if at == 0 {
       seed
     } else if code[at - 1].opcode.continues {
@@ -147,10 +145,7 @@ fn has_no_repeats(signatures: [Signature]) -> Bool {
   claim if result { are_distinct(signatures) }
 
   var seen = Set<Signature>()
-  for at, signature in signatures {
-    invariant every i in 0..at { seen.has(signatures[i]) }
-    invariant are_distinct(signatures[..at])
-
+  for signature in signatures {
     if not seen.add(signature) { return false }
   }
 

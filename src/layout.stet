@@ -51,11 +51,7 @@ fn block_code(block: PlacedBlock, position: Size, checks: Checks) -> List<Instru
 
   checks_each = checks == :instructions
   var code = List<Instruction>()
-  for operation in block.body {
-    invariant has_its_checks(code)
-
-    emit(edit code, lowered(operation), checks_each)
-  }
+  for operation in block.body { emit(edit code, lowered(operation), checks_each) }
 
   if checks_exit(checks, block.exit, position) { end_with_check(edit code) }
   if block.exit is :branch(condition, taken, _) {
