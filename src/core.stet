@@ -92,6 +92,8 @@ pub fn Core.disturb(edit self, fault: Fault) {
 
 // Runs until the core stops or has used this many more cycles, and returns what it output.
 pub fn Core.run(edit self, max_cycles: Size) -> List<u32> {
+  claim @cycles <= old @cycles + max_cycles
+  claim if @state == :running { @cycles == old @cycles + max_cycles }
   claim @strays == old @strays
   claim if @strays == :one { result.is_empty() }
 
