@@ -110,6 +110,11 @@ pub fn Core.run(edit self, max_cycles: Size) -> List<u32> {
 pub inline fn Core.step(edit self) -> u32? {
   claim never allocates
 
+  // After one fault, any check traps.
+  claim if old @strays == :one and old @state == :running and (old self).is_at_check() {
+    @state == :trapped(:wrong_signature)
+  }
+
   if @state != :running { return none }
   @cycles += 1
   instruction = @image.code.get(@pc) else return @stop(:trapped(:outside_program))
@@ -164,6 +169,8 @@ pub inline fn Core.step(edit self) -> u32? {
 fn Core.is_cleared(self) -> Bool { @passed_check is some(at) and Int(at) + 1 == @pc }
 
 spec fn Core.is_at(self, instruction: Instruction) -> Bool { @image.code.get(@pc) == instruction }
+
+spec fn Core.is_at_check(self) -> Bool { @image.code.get(@pc)?.opcode == :check }
 
 inline fn Core.go_on(edit self, instruction: Instruction) {
   proved require @is_at(instruction) and instruction.opcode.continues
