@@ -35,5 +35,12 @@ test "a mistake in the names is refused, even where no route reaches it" {
   expect place([]) fails :no_blocks
   expect place([start, start]) fails :duplicate_block("start")
   expect place([start, Block { name: "spare", exit: :jump("strat") }]) fails :unknown_block("strat")
+}
+
+test "a refusal says what's wrong" {
+  expect "{ProgramError.no_blocks}" == "a program needs at least one block"
+  expect "{ProgramError.duplicate_block("start")}" == "two blocks are named \"start\""
   expect "{ProgramError.unknown_block("strat")}" == "no block is named \"strat\""
+  expect "{ProgramError.too_large(70_000)}"
+    == "the program needs 70000 instructions, and memory holds 65536"
 }

@@ -82,3 +82,13 @@ test "the ready-made glitches cover the whole run and the whole program" {
   expect jumps == experiment.random_jumps(2000, seed: 1)
   expect jumps != experiment.random_jumps(2000, seed: 2)
 }
+
+test "a verdict's text says how the run ended" {
+  expect "{Verdict.no_effect}" == "no effect"
+  expect "{Verdict.missed(:running)}" == "missed (running)"
+  expect "{Verdict.missed(:out_of_input)}" == "missed (out_of_input)"
+  expect "{caught(:wrong_signature, 12)}" == "caught in 12 cycles (wrong signature)"
+  expect "{caught(:unchecked, 1)}" == "caught in 1 cycle (output or halt without its check)"
+  expect "{caught(:outside_program, 1)}" == "caught in 1 cycle (outside the program)"
+  expect "{caught(:outside_memory, 2)}" == "caught in 2 cycles (outside the data memory)"
+}

@@ -34,3 +34,18 @@ test "another seed is tried when two addresses would share a signature" {
   expect not has_no_repeats(expected_signatures(code, 0))
   expect Set.of(sign(code).signatures).size == max_instructions
 }
+
+test "a listing has a line for each address, in columns that fit the last one" {
+  set_time_limit(120s)
+  var code = List.filled(max_instructions - 1, Instruction { opcode: :add, a: :r1, b: :r2 })
+  code.push(Instruction { opcode: :jump, target: 0 })
+  image = sign(code)
+  listing = image.listing()
+  lines = listing.lines()
+  expect lines.size == 65_536 and lines[0] == "    0  00000000  add r1, r2"
+  for at, line in lines {
+    expect line[..5].trim().to_int() == at
+    expect line[7..15].parse_digits(16) == image.signatures[at]
+    expect line[17..] == "{image.code[at]}"
+  }
+}

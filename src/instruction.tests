@@ -25,3 +25,44 @@ test "a branch's two arms get different signatures" (signature: Signature, targe
   branch = Instruction { opcode: :branch_equal, target }
   expect branch.fold_jumping(signature) != branch.fold_continuing(signature)
 }
+
+// Every field is set, so a text that shows the wrong one, or one too many, can't match.
+fn text_of(opcode: Opcode, operand: u32 = 0x00ab_cdef) -> Text {
+  "{Instruction { opcode, a: :r10, b: :r3, target: 65_001, operand }}"
+}
+
+test "each opcode's text shows the fields that it uses" {
+  expect Opcode.all.map(opcode => text_of(opcode)) == [
+    "set r10, 11259375",
+    "move r10, r3",
+    "add_constant r10, 11259375",
+    "add r10, r3",
+    "subtract r10, r3",
+    "multiply r10, r3",
+    "bit_and r10, r3",
+    "bit_or r10, r3",
+    "bit_xor r10, r3",
+    "shift_left r10, r3",
+    "shift_right r10, r3",
+    "load r10, [r3 + 11259375]",
+    "store r10, [r3 + 11259375]",
+    "input r10",
+    "output r10",
+    "check 00abcdef",
+    "branch_equal r10, r3 to 65001, correct by 00abcdef",
+    "branch_less r10, r3 to 65001, correct by 00abcdef",
+    "jump to 65001, correct by 00abcdef",
+    "halt",
+  ]
+}
+
+test text_of {
+  :set, 0xffff_ffff  => "set r10, 4294967295"
+  :load, 0xffff_ffff => "load r10, [r3 + 4294967295]"
+  :store, 0          => "store r10, [r3 + 0]"
+  :check, 0          => "check 00000000"
+  :branch_equal, 0   => "branch_equal r10, r3 to 65001"
+  :jump, 0           => "jump to 65001"
+  :jump, 1           => "jump to 65001, correct by 00000001"
+  :jump, 0xffff_ffff => "jump to 65001, correct by ffffffff"
+}
