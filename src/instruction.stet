@@ -77,7 +77,13 @@ Instruction is Shown {
 }
 
 // From the top bit down: opcode (8 bits), a (4), b (4), target (16) and operand (32).
-pub fn Instruction.word(self) -> u64 { (u64(@header()) << 32) | u64(@operand) }
+pub fn Instruction.word(self) -> u64 {
+  claim result >> 56 == @opcode.code
+  claim (result >> 52) & 15 == Int(@a) and (result >> 48) & 15 == Int(@b)
+  claim u16.wrap(result >> 32) == @target and u32.wrap(result) == @operand
+
+  (u64(@header()) << 32) | u64(@operand)
+}
 
 fn Instruction.header(self) -> u32 {
   (u32(@opcode.code) << 24) | (u32(Int(@a)) << 20) | (u32(Int(@b)) << 16) | u32(@target)
@@ -114,6 +120,47 @@ internal fn Imprint.fold(self, signature: Signature) -> Signature {
 const multiplier: u32 = 0x9e37_79b1
 
 fn stir(value: u32) -> u32 { (value *% multiplier).rotate_left(15) }
+
+// The formula in README.md.
+spec fn folded(signature: Signature, header: u32, operand: u32) -> Signature {
+  ((signature ^ header) *% 0x9e37_79b1).rotate_left(15) ^ operand
+}
+
+// The whole word goes into the signature, apart from the correction of a branch that isn't taken.
+pub proof fn folding_takes_the_whole_word(instruction: Instruction, signature: Signature) {
+  spec header = u32.wrap(instruction.word() >> 32)
+  spec operand = u32.wrap(instruction.word())
+
+  claim instruction.fold_jumping(signature) == folded(signature, header, operand)
+  claim instruction.fold_continuing(signature)
+    == if instruction.opcode.jumps {
+      folded(signature, ~header, 0)
+    } else {
+      folded(signature, header, operand)
+    }
+}
+
+// No bit of an opcode, a register or a target can change without changing the signature.
+pub proof fn every_field_counts(one: Instruction, other: Instruction, signature: Signature) {
+  require one != other and one.operand == other.operand
+  claim one.fold_jumping(signature) != other.fold_jumping(signature)
+  claim if one.opcode.jumps == other.opcode.jumps {
+    one.fold_continuing(signature) != other.fold_continuing(signature)
+  }
+
+  prove one.header() != other.header()
+
+  headers_keep_apart(one.header(), other.header(), one.operand, signature)
+  headers_keep_apart(~one.header(), ~other.header(), 0, signature)
+}
+
+proof fn headers_keep_apart(one: u32, other: u32, operand: u32, signature: Signature) {
+  require one != other
+  claim Imprint { header: one, operand }.fold(signature)
+    != Imprint { header: other, operand }.fold(signature)
+
+  stirring_keeps_apart(signature ^ one, signature ^ other)
+}
 
 // No instruction can turn a wrong signature into the right one.
 pub proof fn folding_keeps_apart(instruction: Instruction, right: Signature, wrong: Signature) {
