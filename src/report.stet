@@ -31,6 +31,14 @@ pub fn Summary.of(verdicts: [Verdict]) -> Summary {
   claim result.caught == verdicts.count(verdict => verdict is :caught(_))
   claim result.missed == verdicts.count(verdict => verdict is :missed(_))
   claim result.caught + result.missed + result.no_effect == verdicts.size
+  claim result.total_latency == verdicts.sum(verdict => latency_of(verdict) else 0)
+
+  // The worst latency is one that occurred, and none was longer.
+  claim (result.worst_latency is none) == (result.caught == 0)
+  claim if result.worst_latency is some(worst) {
+    verdicts.any(verdict => latency_of(verdict) == worst)
+      and verdicts.all(verdict => (latency_of(verdict) else worst) <= worst)
+  }
 
   var summary = Summary {}
   for verdict in verdicts {
@@ -46,6 +54,10 @@ pub fn Summary.of(verdicts: [Verdict]) -> Summary {
   }
 
   summary
+}
+
+spec fn latency_of(verdict: Verdict) -> Int? {
+  if verdict is :caught(detection) { detection.latency } else { none }
 }
 
 // Returns none if nothing was caught.

@@ -13,6 +13,16 @@ test "only the glitches that were caught have a latency" {
   expect summary.mean_latency() == 2.5
 }
 
+test "the worst latency is the longest, wherever it comes" {
+  latencies = each([9, 2, 4], [2, 9, 4], [2, 4, 9])
+  summary = Summary.of(latencies.map(latency => Verdict.caught(Detection {
+    trap: :wrong_signature,
+    latency,
+  })))
+
+  expect summary.worst_latency == 9 and summary.mean_latency() == 5.0
+}
+
 test "there's no latency if nothing was caught" {
   summary = Summary.of([:missed(:running)])
   expect summary.mean_latency() is none and summary.worst_latency is none
