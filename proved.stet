@@ -3,13 +3,22 @@
 
 import ./arrive { Core, Fault, Image }
 
-// An undisturbed program never fails a check, whatever its inputs and however long it runs.
+// An undisturbed program never fails a check, whatever its inputs and however long it runs. It only
+// stops at a halt, at an input when there's none left, or at a load or store past the 256 words.
 pub fn undisturbed_programs_pass(image: Image, inputs: [u32], cycles: Size) -> Bool {
   claim result
 
   var core = Core(image, inputs)
   _ = core.run(cycles)
-  core.state is :running | :halted | :out_of_input | :trapped(:outside_memory)
+  next = core.image.code.get(core.pc) else return false
+  match core.state {
+    :running => true
+    :halted => next.opcode == :halt
+    :out_of_input => next.opcode == :input and core.unread_inputs.is_empty()
+    :trapped(:outside_memory) =>
+      next.opcode is :load | :store and core.registers[Int(next.b)] +% next.operand >= 256
+    :trapped(:wrong_signature | :unchecked | :outside_program) => false
+  }
 }
 
 // Nor is any of its outputs held back.

@@ -56,6 +56,8 @@ pub type Core {
   claim if @strays == :zero { @is_on_course() }
   // After one fault, the core never finds its way back by accident.
   claim if @strays == :one { @is_off_course() }
+  // The core only stops where it has to.
+  claim @may_be(@state)
 
 type Strays = zero | one | several
 
@@ -70,6 +72,21 @@ spec fn Core.is_on_course(self) -> Bool {
 // A check here would trap, and so would an output or a halt.
 spec fn Core.is_off_course(self) -> Bool {
   @image.signatures.get(@pc) != @signature and not @is_cleared() and @state != :halted
+}
+
+// Whether the instruction at the program counter gives a reason to be in this state.
+spec fn Core.may_be(self, state: State) -> Bool {
+  instruction = @image.code.get(@pc) else return state is :running | :trapped(:outside_program)
+  match state {
+    :running => true
+    :halted => instruction.opcode == :halt
+    :out_of_input => instruction.opcode == :input and @unread_inputs.is_empty()
+    :trapped(:wrong_signature) => instruction.opcode == :check and @signature != instruction.operand
+    :trapped(:unchecked) => instruction.opcode.is_guarded and not @is_cleared()
+    :trapped(:outside_program) => false
+    :trapped(:outside_memory) => instruction.opcode is :load | :store
+      and @registers[Int(instruction.b)] +% instruction.operand >= @memory.size
+  }
 }
 
 pub fn Core.new(image: Image, inputs: [u32] = []) -> Core {
@@ -173,7 +190,7 @@ spec fn Core.is_at(self, instruction: Instruction) -> Bool { @image.code.get(@pc
 spec fn Core.is_at_check(self) -> Bool { @image.code.get(@pc)?.opcode == :check }
 
 inline fn Core.go_on(edit self, instruction: Instruction) {
-  proved require @is_at(instruction) and instruction.opcode.continues
+  proved require @state == :running and @is_at(instruction) and instruction.opcode.continues
   proved require if instruction.opcode == :check { @signature == instruction.operand }
 
   proof folding_keeps_apart(instruction, @image.signatures[@pc], @signature)
@@ -184,7 +201,7 @@ inline fn Core.go_on(edit self, instruction: Instruction) {
 
 // This and `stop` return what `step` does, which is no output.
 inline fn Core.jump(edit self, instruction: Instruction) -> u32? {
-  proved require @is_at(instruction) and instruction.opcode.jumps
+  proved require @state == :running and @is_at(instruction) and instruction.opcode.jumps
 
   proof folding_keeps_apart(instruction, @image.signatures[@pc], @signature)
   @passed_check = none
@@ -196,6 +213,7 @@ inline fn Core.jump(edit self, instruction: Instruction) -> u32? {
 inline fn Core.stop(edit self, state: State) -> u32? {
   proved require if @strays == :zero and state is :trapped(trap) { trap == :outside_memory }
   proved require if @strays == :one { state != :halted }
+  proved require @may_be(state)
 
   @state = state
   none
