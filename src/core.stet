@@ -51,6 +51,8 @@ pub type Core {
   // How many faults have moved the program counter. Only proofs can read it, so the core can't use
   // it to catch them.
   strays: ProofOnly<Strays> = proof_only(:zero),
+  // An entry for each cycle so far, which is also for proofs alone.
+  history: ProofOnly<List<Snapshot>> = proof_only([]),
 }
   // An undisturbed program never fails a check. Only its own loads and stores can make it trap.
   claim if @strays == :zero { @is_on_course() }
@@ -58,8 +60,38 @@ pub type Core {
   claim if @strays == :one { @is_off_course() }
   // The core only stops where it has to.
   claim @may_be(@state)
+  // The core's memory of its last check is true.
+  claim if @state == :running { @passed_check == check_passed_last(@image, @history) }
 
 type Strays = zero | one | several
+
+// The address and the signature that a cycle began with, and the registers that it left.
+data Snapshot { pc: Address, signature: Signature, registers: [u32; 16] }
+
+spec fn Core.snapshot(self) -> Snapshot {
+  Snapshot { pc: @pc, signature: @signature, registers: @registers }
+}
+
+// All that the core has been entitled to output, whatever faults struck it.
+pub spec fn Core.checked_outputs(self) -> [u32] { checked_outputs_in(@image, @history) }
+
+// The value of each output that ran straight after a passed check at the address before it.
+spec fn checked_outputs_in(image: Image, history: [Snapshot]) -> [u32] {
+  last = history.last() else return []
+  earlier = history[..history.size - 1]
+  before = checked_outputs_in(image, earlier)
+  instruction = image.code.get(last.pc) else return before
+  check = check_passed_last(image, earlier) else return before
+  if instruction.opcode != :output or check + 1 != last.pc { return before }
+  before + [last.registers[Int(instruction.a)]]
+}
+
+// The last cycle's address, if it ran a check with the signature that's expected there.
+spec fn check_passed_last(image: Image, history: [Snapshot]) -> Address? {
+  last = history.last() else return none
+  is_check = image.code.get(last.pc)?.opcode == :check
+  if is_check and image.signatures.get(last.pc) == last.signature { last.pc } else { none }
+}
 
 // The signature is the one that's expected here. An output would be allowed here, and nowhere else.
 spec fn Core.is_on_course(self) -> Bool {
@@ -90,13 +122,15 @@ spec fn Core.may_be(self, state: State) -> Bool {
 }
 
 pub fn Core.new(image: Image, inputs: [u32] = []) -> Core {
-  claim result.strays == :zero and result.passed_check is none
+  claim result.strays == :zero and result.passed_check is none and result.checked_outputs() == []
 
   Core { image, unread_inputs: inputs, signature: image.signatures[0] }
 }
 
 // Knocks a running core's program counter off course, and leaves all else alone.
 pub fn Core.disturb(edit self, fault: Fault) {
+  claim @checked_outputs() == (old self).checked_outputs()
+
   landing = match fault {
     :skip => @pc +% 1  // The counter has 16 bits, and wraps as hardware's would.
     :jump(address) => address
@@ -113,6 +147,7 @@ pub fn Core.run(edit self, max_cycles: Size) -> List<u32> {
   claim if @state == :running { @cycles == old @cycles + max_cycles }
   claim @strays == old @strays
   claim if @strays == :one { result.is_empty() }
+  claim @checked_outputs() == (old self).checked_outputs() + result
 
   var outputs = List<u32>()
   for _ in 0..max_cycles {
@@ -126,6 +161,13 @@ pub fn Core.run(edit self, max_cycles: Size) -> List<u32> {
 // Executes one instruction, unless the core has stopped, and returns its output if it has one.
 pub inline fn Core.step(edit self) -> u32? {
   claim never allocates
+  claim @checked_outputs()
+    == (old self).checked_outputs() + if result is some(value) { [value] } else { [] }
+
+  // The history leaves out no cycle.
+  claim if old @state == :running {
+    @history == old @history + [Snapshot { ..(old self).snapshot(), registers: @registers }]
+  }
 
   // After one fault, any check traps.
   claim if old @strays == :one and old @state == :running and (old self).is_at_check() {
@@ -194,6 +236,7 @@ inline fn Core.go_on(edit self, instruction: Instruction) {
   proved require if instruction.opcode == :check { @signature == instruction.operand }
 
   proof folding_keeps_apart(instruction, @image.signatures[@pc], @signature)
+  @history = proof_only(@history + [@snapshot()])
   @passed_check = if instruction.opcode == :check { @pc } else { none }
   @signature = @image.fold_continuing_at(@pc, @signature)
   @pc += 1
@@ -204,6 +247,7 @@ inline fn Core.jump(edit self, instruction: Instruction) -> u32? {
   proved require @state == :running and @is_at(instruction) and instruction.opcode.jumps
 
   proof folding_keeps_apart(instruction, @image.signatures[@pc], @signature)
+  @history = proof_only(@history + [@snapshot()])
   @passed_check = none
   @signature = instruction.fold_jumping(@signature)
   @pc = instruction.target
@@ -213,8 +257,9 @@ inline fn Core.jump(edit self, instruction: Instruction) -> u32? {
 inline fn Core.stop(edit self, state: State) -> u32? {
   proved require if @strays == :zero and state is :trapped(trap) { trap == :outside_memory }
   proved require if @strays == :one { state != :halted }
-  proved require @may_be(state)
+  proved require state != :running and @may_be(state)
 
+  @history = proof_only(@history + [@snapshot()])
   @state = state
   none
 }

@@ -81,6 +81,18 @@ pub fn Experiment.random_jumps(self, count: Size, seed: Int) -> List<Glitch> {
 // Makes one run in which all of these glitches strike. They may be in any order, and the latency is
 // counted from the first that has an effect.
 pub fn Experiment.inject(self, glitches: [Glitch]) -> Trial {
+  claim result.outputs == @run_with(glitches).core.checked_outputs()
+
+  GlitchedRun { core, outputs, strayed_at } = @run_with(glitches)
+  Trial { verdict: strayed_at.map(cycle => judge(core, cycle)) else :no_effect, outputs }
+}
+
+// The core as the run left it, and the cycle of the first glitch that had an effect.
+data GlitchedRun { core: Core, outputs: List<u32>, strayed_at: Int? }
+
+fn Experiment.run_with(self, glitches: [Glitch]) -> GlitchedRun {
+  claim result.core.image == @image and result.outputs == result.core.checked_outputs()
+
   var core = Core(@image, @inputs), outputs = List<u32>(), strayed_at: Int? = none
   due = glitches.filter(glitch => glitch.cycle < @max_cycles).sorted_by(glitch => glitch.cycle)
   for together in due.chunks_by(glitch => glitch.cycle) {
@@ -91,7 +103,7 @@ pub fn Experiment.inject(self, glitches: [Glitch]) -> Trial {
   }
 
   outputs += core.run(@max_cycles - core.cycles)
-  Trial { verdict: strayed_at.map(cycle => judge(core, cycle)) else :no_effect, outputs }
+  GlitchedRun { core, outputs, strayed_at }
 }
 
 // Gives each glitch a run of its own, and returns their verdicts in the same order.
