@@ -1,6 +1,8 @@
-import arrive { Checks, Detection, Experiment, Fault, Glitch, State, Trial, Verdict, assemble }
+import arrive {
+  Checks, Cost, Detection, Experiment, Fault, Glitch, State, Trial, Verdict, assemble,
+}
 import random
-import ./programs { sample }
+import ./programs { Shape, sample }
 
 const max_cycles = 300
 
@@ -46,14 +48,16 @@ fn Machine.step(edit self) -> State {
   :running
 }
 
-fn plain_trial(experiment: Experiment, glitches: [Glitch]) -> Trial {
-  var state = State.running, latency: Int? = none
-  var machine = Machine {
+fn machine_for(experiment: Experiment) -> Machine {
+  Machine {
     words: experiment.image.code.map(instruction => instruction.word()),
     inputs: experiment.inputs,
     signature: experiment.image.signatures[0],
   }
+}
 
+fn plain_trial(experiment: Experiment, glitches: [Glitch]) -> Trial {
+  var machine = machine_for(experiment), state = State.running, latency: Int? = none
   for cycle in 0..max_cycles {
     intended = machine.pc
     for glitch in glitches.filter(glitch => glitch.cycle == cycle) {
@@ -79,7 +83,7 @@ fn plain_trial(experiment: Experiment, glitches: [Glitch]) -> Trial {
 }
 
 fn any_experiment(seed: u64, checks: Checks) -> Experiment {
-  drawn = sample(seed)
+  drawn = sample(seed, each(Shape.all))
   Experiment(assemble(drawn.program, checks), drawn.inputs, max_cycles)
 }
 
@@ -87,10 +91,29 @@ fn any_experiment(seed: u64, checks: Checks) -> Experiment {
 fn any_glitches(seed: u64, experiment: Experiment, count: Size) -> List<Glitch> {
   var rng = random.stream(seed, 1)
   List.filled_by(count, _ => {
-    cycle = [rng.below(4), rng.below(40), max_cycles - 3 + rng.below(6)][rng.below(3)]
+    cycles = [rng.below(4), rng.below(40), rng.below(max_cycles), max_cycles - 3 + rng.below(6)]
+    cycle = cycles[rng.below(4)]
     address = u16(rng.below(experiment.image.code.size + 2))
     Glitch { cycle, fault: if rng.chance(0.3) { :skip } else { :jump(address) } }
   })
+}
+
+test "an undisturbed run costs what it does on a plain processor" (seed: u64, checks: Checks) {
+  experiment = any_experiment(seed, checks)
+  var machine = machine_for(experiment), state = State.running, fetched = List<u64>()
+  while state == :running and fetched.size < max_cycles {
+    fetched.push(machine.words[machine.pc])
+    state = machine.step()
+  }
+
+  expect experiment.outputs == machine.outputs and experiment.final_state == state
+  expect experiment.cost == Cost {
+    instructions: machine.words.size,
+    checks: machine.words.count(word => word >> 56 == 0x10),
+    corrections: machine.words.count(word => word >> 56 is 0x11..=0x13 and u32.wrap(word) != 0),
+    cycles: fetched.size,
+    check_cycles: fetched.count(word => word >> 56 == 0x10),
+  }
 }
 
 test "single glitches get the verdicts that a plain processor gives" (seed: u64, checks: Checks) {
@@ -118,10 +141,11 @@ test "with checks in its loops, a stray jump to any address is soon caught" (see
   checks = each(Checks.loops, Checks.blocks, Checks.instructions)
 
   // A core that runs out of input stops short of its next check, so this one has enough.
-  drawn = sample(seed)
-  inputs = drawn.inputs + List.filled(max_cycles, u32(1))
-  experiment = Experiment(assemble(drawn.program, checks), inputs, max_cycles)
-  size = experiment.image.code.size
+  drawn = sample(seed, each(Shape.all))
+  image = assemble(drawn.program, checks)
+  size = image.code.size
+  cycles = max_cycles + size
+  experiment = Experiment(image, drawn.inputs + List.filled(cycles, u32(1)), cycles)
   limit = match checks {
     :instructions => 2
     :blocks => 8  // A branch and a jump, and then a sample's five operations and their check.

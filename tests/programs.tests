@@ -6,16 +6,26 @@ import random { Rng }
 
 pub data Sample { program: List<Block>, inputs: List<u32> }
 
-pub fn sample(seed: u64) -> Sample {
+// A small program's blocks lead anywhere, so its loops are short. Most of a long one's lead to the
+// next, so it has long loops and long jumps, and it uses every register.
+pub type Shape = small | long
+
+pub fn sample(seed: u64, shape: Shape) -> Sample {
   var rng = random.new(seed)
-  count = 1 + rng.below(8)
+  count = 1 + rng.below(if shape == :small { 8 } else { 100 })
+  registers = Register.all.filter(register => shape == :long or Int(register) % 5 == 0)
   program = List.filled_by(count, index => Block {
     name: "b{index}",
-    body: List.filled_by(rng.below(6), _ => any_operation(edit rng)),
-    exit: any_exit(edit rng, count),
+    body: List.filled_by(rng.below(6), _ => any_operation(edit rng, registers)),
+    exit: if shape == :long and rng.chance(0.95) {
+      onward_exit(edit rng, registers, index, count)
+    } else {
+      any_exit(edit rng, registers, count)
+    },
   })
 
-  Sample { program, inputs: List.filled_by(rng.below(30), _ => any_number(edit rng)) }
+  input_count = rng.below(if shape == :small { 30 } else { 200 })
+  Sample { program, inputs: List.filled_by(input_count, _ => any_number(edit rng)) }
 }
 
 // Most are small, so that they're often equal and often name a word of memory.
@@ -23,11 +33,13 @@ fn any_number(edit rng: Rng) -> u32 {
   if rng.chance(0.9) { u32(rng.below(4)) } else { u32.wrap(rng.next()) }
 }
 
-fn any_register(edit rng: Rng) -> Register { Register.all[rng.below(4) * 5] }
+fn any_pair(edit rng: Rng, registers: [Register]) -> (Register, Register) {
+  a = registers[rng.below(registers.size)]
+  (a, registers[rng.below(registers.size)])
+}
 
-fn any_operation(edit rng: Rng) -> Operation {
-  a = any_register(edit rng)
-  b = any_register(edit rng)
+fn any_operation(edit rng: Rng, registers: [Register]) -> Operation {
+  (a, b) = any_pair(edit rng, registers)
   number = any_number(edit rng)
   match rng.below(22) {
     0 => :set(a, number)
@@ -49,15 +61,30 @@ fn any_operation(edit rng: Rng) -> Operation {
   }
 }
 
-fn any_exit(edit rng: Rng, count: Int) -> Exit {
+fn any_condition(edit rng: Rng, registers: [Register]) -> Condition {
+  (a, b) = any_pair(edit rng, registers)
+  if rng.chance(0.5) { :equal(a, b) } else { :less(a, b) }
+}
+
+fn any_exit(edit rng: Rng, registers: [Register], count: Int) -> Exit {
   taken = "b{rng.below(count)}"
   other = "b{rng.below(count)}"
-  a = any_register(edit rng)
-  b = any_register(edit rng)
-  condition: Condition = if rng.chance(0.5) { :equal(a, b) } else { :less(a, b) }
+  condition = any_condition(edit rng, registers)
   match rng.below(8) {
     0 => :halt
     1 | 2 => :jump(taken)
     else => :branch(condition, taken, other)
+  }
+}
+
+// The last block leads back to the first.
+fn onward_exit(edit rng: Rng, registers: [Register], index: Int, count: Int) -> Exit {
+  next = "b{(index + 1) % count}"
+  far = "b{rng.below(count)}"
+  condition = any_condition(edit rng, registers)
+  match rng.below(10) {
+    0 => :branch(condition, next, far)
+    1 | 2 => :branch(condition, far, next)
+    else => :jump(next)
   }
 }
