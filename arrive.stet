@@ -46,5 +46,9 @@ pub type Verdict = experiment.Verdict
 // Lays out a program with its checks, works out the signature that's expected at each address, and
 // adds corrections where routes join. The program starts at its first block.
 pub fn assemble(program: [Block], checks: Checks = :loops) -> Image fails ProgramError {
+  claim if succeeds {
+    result.check_count() <= layout.most_checks(blocks.place(program), checks)
+  }
+
   image.sign(layout.lay_out(blocks.place(program), checks))
 }

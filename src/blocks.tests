@@ -1,3 +1,5 @@
+import ../tests/programs { Shape, sample }
+
 const is_low: Condition = :less(:r1, :r2)
 
 fn placed_exits(blocks: [Block]) -> List<Exit<u32>> { place(blocks).map(block => block.exit) }
@@ -23,6 +25,38 @@ test "only the jump that closes a loop goes backward" {
   ]
 
   expect placed_exits(blocks) == [:jump(1), :branch(is_low, 3, 2), :jump(1), :halt]
+}
+
+fn targets_of(exit: Exit<u32>) -> List<u32> {
+  match exit {
+    :halt => []
+    :jump(to) => [to]
+    :branch(_, taken, other) => [taken, other]
+  }
+}
+
+// The blocks that `start` leads to without ever going backward.
+fn reached_forward(exits: [Exit<u32>], start: Int) -> Set<Int> {
+  var reached = Set.of([start])
+  for at in start..exits.size {
+    if not reached.has(at) { continue }
+    for to in targets_of(exits[at]) {
+      if to > at { reached.add(to) }
+    }
+  }
+
+  reached
+}
+
+// `:loops` checks each exit that goes backward, so any other would cost a needless check.
+test "in any program, an exit that goes backward closes a loop" (seed: u64) {
+  exits = placed_exits(sample(seed, each(Shape.all)).program)
+  expect reached_forward(exits, 0).size == exits.size
+  for at, exit in exits {
+    for to in targets_of(exit) {
+      if to <= at { expect reached_forward(exits, to).has(at) }
+    }
+  }
 }
 
 test "a block that no route reaches is left out" {

@@ -51,6 +51,10 @@ pub spec fn has_its_checks(code: [Instruction]) -> Bool {
   }
 }
 
+pub spec fn checks_in(code: [Instruction]) -> Int {
+  code.count(instruction => instruction.opcode == :check)
+}
+
 spec fn are_distinct(signatures: [Signature]) -> Bool {
   every j in 0..signatures.size {
     every i in 0..j { signatures[i] != signatures[j] }
@@ -60,6 +64,17 @@ spec fn are_distinct(signatures: [Signature]) -> Bool {
 // Every instruction but the first has to be reachable from an earlier one.
 pub fn sign(code: [Instruction]) -> Image {
   proved require is_well_formed(code)
+
+  // Signing only fills in the operands of checks, jumps and branches.
+  claim result.code.size == code.size and every at, before in code {
+    if before.opcode == :check or before.opcode.jumps {
+      result.code[at] == Instruction { ..before, operand: result.code[at].operand }
+    } else {
+      result.code[at] == before
+    }
+  }
+
+  claim checks_in(result.code) == checks_in(code)
 
   // Even in a full memory, three seeds in five give every address a signature of its own.
   for seed in 0..=u32.max_value() {

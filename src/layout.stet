@@ -1,7 +1,7 @@
 // Turns placed blocks into machine code with its checks, ready to be signed.
 
 import ./blocks { Condition, Exit, Operation, PlacedBlock, ProgramError, falls_to, stay_inside }
-import ./image { has_its_checks, is_entrance, is_well_formed }
+import ./image { checks_in, has_its_checks, is_entrance, is_well_formed }
 import ./instruction { Instruction, max_instructions }
 
 // Where checks go. There's always one before each output and halt, and wherever a block marks one.
@@ -18,10 +18,12 @@ pub type Checks =
 pub fn lay_out(blocks: [PlacedBlock], checks: Checks) -> List<Instruction> fails ProgramError {
   proved require blocks.size > 0 and stay_inside(blocks)
   claim if succeeds { is_well_formed(result) }
+  claim if succeeds { checks_in(result) <= most_checks(blocks, checks) }
 
   var code = List<Instruction>(), starts = List<Size>()
   for position, block in blocks {
     invariant has_its_checks(code)
+    invariant checks_in(code) <= most_checks(blocks[..position], checks)
     invariant every start in starts { start == code.size or is_entrance(code, start) }
     invariant if position == blocks.size {
       ends_its_run(code) and every start in starts { start < code.size }
@@ -33,6 +35,42 @@ pub fn lay_out(blocks: [PlacedBlock], checks: Checks) -> List<Instruction> fails
 
   if code.size > max_instructions { fail :too_large(code.size) }
   code.map(instruction => linked(instruction, starts))
+}
+
+// How many checks README.md gives a program. It gets fewer where one check serves two purposes.
+pub spec fn most_checks(blocks: [PlacedBlock], checks: Checks) -> Int {
+  last = blocks.last() else return 0
+  position = blocks.size - 1
+  most_checks(blocks[..position], checks)
+    + most_in_body(last.body, checks)
+    + most_at_exit(last.exit, position, checks)
+}
+
+spec fn most_in_body(body: [Operation], checks: Checks) -> Int {
+  if checks == :instructions { return body.size }
+  body.count(operation => operation is :check | :output(_))
+}
+
+spec fn most_at_exit(exit: Exit<u32>, position: Int, checks: Checks) -> Int {
+  if exit == :halt { return 1 }
+  match checks {
+    :outputs => 0
+    :loops => Int(goes_back(exit, position))
+    :blocks => 1
+    :instructions => Int(exit is :branch(_, _, _)) + Int(not leads_on(exit, position))
+  }
+}
+
+spec fn goes_back(exit: Exit<u32>, position: Int) -> Bool {
+  match exit {
+    :halt => false
+    :jump(target) => target <= position
+    :branch(_, taken, other) => taken <= position or other <= position
+  }
+}
+
+spec fn leads_on(exit: Exit<u32>, position: Int) -> Bool {
+  exit is :jump(target) | :branch(_, _, target) and target == position + 1
 }
 
 spec fn ends_its_run(code: [Instruction]) -> Bool {
@@ -48,10 +86,16 @@ fn linked(instruction: Instruction, starts: [Size]) -> Instruction {
 fn block_code(block: PlacedBlock, position: Size, checks: Checks) -> List<Instruction> {
   claim has_its_checks(result)
   claim falls_to(block.exit, position + 1) or ends_its_run(result)
+  claim checks_in(result)
+    <= most_in_body(block.body, checks) + most_at_exit(block.exit, position, checks)
 
   checks_each = checks == :instructions
   var code = List<Instruction>()
-  for operation in block.body { emit(edit code, lowered(operation), checks_each) }
+  for at, operation in block.body {
+    invariant checks_in(code) <= most_in_body(block.body[..at], checks)
+
+    emit(edit code, lowered(operation), checks_each)
+  }
 
   if checks_exit(checks, block.exit, position) { end_with_check(edit code) }
   if block.exit is :branch(condition, taken, _) {

@@ -1,3 +1,4 @@
+import ../tests/programs { Shape, sample }
 import ./blocks { Block, place }
 
 const countdown: List<Block> = [
@@ -22,6 +23,41 @@ test "each policy puts its checks where it says" {
     == "input check add_constant check branch_less check output check halt"
   expect opcodes(countdown, :instructions)
     == "check input check add_constant check branch_less check output check halt"
+}
+
+// A block's opcodes, with every check that README.md asks for. Where one is there already, it
+// serves.
+fn plain_opcodes(block: PlacedBlock, position: Int, checks: Checks) -> List<Text> {
+  (ending, goes_back): (List<Text>, Bool) = match block.exit {
+    :halt => (["halt"], false)
+    :jump(to) => (if to == position + 1 { [] } else { ["jump"] }, to <= position)
+    :branch(condition, taken, to) => {
+      name = if condition is :equal(_, _) { "branch_equal" } else { "branch_less" }
+      (if to == position + 1 { [name] } else { [name, "jump"] }, min(taken, to) <= position)
+    }
+  }
+
+  var wanted = block.body.map(operation => "{"{operation}".cut('(').0}")
+  if checks == :blocks or (checks == :loops and goes_back) { wanted.push("exit") }
+
+  var names = List<Text>()
+  for name in wanted + ending {
+    needs_check =
+      name is "output" | "halt" | "exit" or (checks == :instructions and name != "check")
+    if needs_check and names.last() != "check" { names.push("check") }
+    if name != "exit" { names.push(name) }
+  }
+
+  names
+}
+
+test "each policy adds just its own checks to any program" (seed: u64) {
+  program = sample(seed, each(Shape.all)).program
+  blocks = place(program)
+  for checks in Checks.all {
+    expected = List.filled_by(blocks.size, at => plain_opcodes(blocks[at], at, checks))
+    expect opcodes(program, checks) == expected.flat_map(names => names).join(" ")
+  }
 }
 
 test "a branch is linked to the start of its block" {
