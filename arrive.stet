@@ -9,6 +9,7 @@ import ./src/experiment
 import ./src/image
 import ./src/instruction
 import ./src/layout
+import ./src/loops
 import ./src/report
 
 // Writing a program.
@@ -49,6 +50,8 @@ pub fn assemble(program: [Block], checks: Checks = :loops) -> Image fails Progra
   claim if succeeds {
     result.check_count() <= layout.most_checks(blocks.place(program), checks)
   }
+
+  claim if succeeds and checks != :outputs { loops.checks_its_loops(result.code) }
 
   image.sign(layout.lay_out(blocks.place(program), checks))
 }

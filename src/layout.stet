@@ -3,6 +3,7 @@
 import ./blocks { Condition, Exit, Operation, PlacedBlock, ProgramError, falls_to, stay_inside }
 import ./image { checks_in, has_its_checks, is_entrance, is_well_formed }
 import ./instruction { Instruction, max_instructions }
+import ./loops { checks_its_loops }
 
 // Where checks go. There's always one before each output and halt, and wherever a block marks one.
 pub type Checks =
@@ -19,11 +20,13 @@ pub fn lay_out(blocks: [PlacedBlock], checks: Checks) -> List<Instruction> fails
   proved require blocks.size > 0 and stay_inside(blocks)
   claim if succeeds { is_well_formed(result) }
   claim if succeeds { checks_in(result) <= most_checks(blocks, checks) }
+  claim if succeeds and checks != :outputs { checks_its_loops(result) }
 
   var code = List<Instruction>(), starts = List<Size>()
   for position, block in blocks {
     invariant has_its_checks(code)
     invariant checks_in(code) <= most_checks(blocks[..position], checks)
+    invariant if checks != :outputs { checks_its_backward_jumps(code, starts) }
     invariant every start in starts { start == code.size or is_entrance(code, start) }
     invariant if position == blocks.size {
       ends_its_run(code) and every start in starts { start < code.size }
@@ -77,6 +80,26 @@ spec fn ends_its_run(code: [Instruction]) -> Bool {
   code.size > 0 and not code[code.size - 1].opcode.continues
 }
 
+// `checks_its_loops`, for code that isn't linked yet.
+spec fn checks_its_backward_jumps(code: [Instruction], starts: [Size]) -> Bool {
+  every at, instruction in code {
+    if instruction.opcode.jumps
+        and starts.get(instruction.operand) is some(target)
+        and target <= at {
+      is_in_block_after_check(code, starts, at)
+        or (is_in_block_after_check(code, starts, at - 1) and every start in starts { start != at })
+    }
+  }
+}
+
+spec fn is_in_block_after_check(code: [Instruction], starts: [Size], at: Int) -> Bool {
+  follows_check(code, at) and every start in starts { start != at }
+}
+
+spec fn follows_check(code: [Instruction], at: Int) -> Bool {
+  0 < at < code.size and code[at - 1].opcode == :check
+}
+
 // Until it's linked, a jump's operand holds the position of the block that it goes to.
 fn linked(instruction: Instruction, starts: [Size]) -> Instruction {
   if not instruction.opcode.jumps { return instruction }
@@ -88,11 +111,17 @@ fn block_code(block: PlacedBlock, position: Size, checks: Checks) -> List<Instru
   claim falls_to(block.exit, position + 1) or ends_its_run(result)
   claim checks_in(result)
     <= most_in_body(block.body, checks) + most_at_exit(block.exit, position, checks)
+  claim every at, instruction in result {
+    if checks != :outputs and instruction.opcode.jumps and instruction.operand <= position {
+      follows_check(result, at) or follows_check(result, at - 1)
+    }
+  }
 
   checks_each = checks == :instructions
   var code = List<Instruction>()
   for at, operation in block.body {
     invariant checks_in(code) <= most_in_body(block.body[..at], checks)
+    invariant every instruction in code { not instruction.opcode.jumps }
 
     emit(edit code, lowered(operation), checks_each)
   }

@@ -1,4 +1,4 @@
-import arrive { Block, Detection, Experiment, Glitch, assemble }
+import arrive { Block, Detection, Experiment, Glitch, Operation, assemble }
 
 test "a chain of blocks that fills the memory runs to its last address" {
   set_time_limit(120s)
@@ -16,4 +16,37 @@ test "a chain of blocks that fills the memory runs to its last address" {
   // Skipping the halt wraps the counter round, and the whole program runs again before its check.
   trial = experiment.inject([Glitch { cycle: 65_535, fault: :skip }])
   expect trial.verdict == :caught(Detection { trap: :wrong_signature, latency: 65_535 })
+}
+
+fn ring(count: Size) -> List<Block> {
+  List.filled_by(count, index => Block {
+    name: "b{index}",
+    body: [:add_constant(:r1, 1)],
+    exit: :jump("b{(index + 1) % count}"),
+  })
+}
+
+test "a ring of any size has one check, which catches a skip" {
+  set_time_limit(120s)
+  count = each(1, 9, 300, 65_534)
+  experiment = Experiment(assemble(ring(count), :loops), [], max_cycles: 200_000)
+  expect experiment.final_state == :running and experiment.cost.checks == 1
+
+  // Skipping the check itself is the slowest to catch, since that takes another whole trip.
+  expect experiment.inject_each([
+    Glitch { cycle: 0, fault: :skip },
+    Glitch { cycle: count, fault: :skip },
+  ])
+    == [
+      :caught(Detection { trap: :wrong_signature, latency: count }),
+      :caught(Detection { trap: :wrong_signature, latency: count + 2 }),
+    ]
+}
+
+// A check folds the signature into itself, so a long run of them could fall into a cycle.
+test "a memory that's full of checks can be signed" {
+  set_time_limit(120s)
+  program = [Block { name: "start", body: List.filled(65_535, Operation.check), exit: :halt }]
+  experiment = Experiment(assemble(program), [], max_cycles: 200_000)
+  expect experiment.final_state == :halted and experiment.cost.check_cycles == 65_535
 }
