@@ -1,7 +1,7 @@
 // The package's promises, each as a function that makes the real calls. This file is only here for
 // its proofs, and the package's users can't import it.
 
-import ./arrive { Core, Fault, Image }
+import ./arrive { Block, Checks, Core, Fault, Image, ProgramError, assemble }
 
 // An undisturbed program never fails a check, whatever its inputs and however long it runs. It only
 // stops at a halt, at an input when there's none left, or at a load or store past the 256 words.
@@ -79,4 +79,24 @@ pub fn one_fault_never_gets_past(
   if core.state != :running or core.image.code.get(core.pc)?.opcode != :check { return true }
   _ = core.step()
   core.state == :trapped(:wrong_signature)
+}
+
+// With any policy but `:outputs`, one fault is caught within the program's length plus two cycles,
+// unless the input runs out first.
+pub fn one_fault_is_soon_caught(
+  program: [Block],
+  checks: Checks,
+  inputs: [u32],
+  before: Size,
+  fault: Fault,
+) -> Bool fails ProgramError {
+  claim if succeeds { result }
+
+  image = assemble(program, checks)
+  var core = Core(image, inputs)
+  _ = core.run(before)
+  if checks == :outputs or core.state != :running or fault == :jump(core.pc) { return true }
+  core.disturb(fault)
+  _ = core.run(image.code.size + 2)
+  core.state is :trapped(_) | :out_of_input
 }

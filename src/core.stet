@@ -5,6 +5,7 @@ must only panic explicitly
 
 import ./image { Image }
 import ./instruction { Address, Instruction, Signature, folding_keeps_apart }
+import ./loops { a_check_gets_nearer, checks_its_loops, cycles_to_check }
 
 pub const memory_words = 256
 
@@ -106,6 +107,8 @@ spec fn Core.is_off_course(self) -> Bool {
   @image.signatures.get(@pc) != @signature and not @is_cleared() and @state != :halted
 }
 
+spec fn Core.is_bound_for_a_trap(self) -> Bool { @strays == :one and checks_its_loops(@image.code) }
+
 // Whether the instruction at the program counter gives a reason to be in this state.
 spec fn Core.may_be(self, state: State) -> Bool {
   instruction = @image.code.get(@pc) else return state is :running | :trapped(:outside_program)
@@ -149,6 +152,11 @@ pub fn Core.run(edit self, max_cycles: Size) -> List<u32> {
   claim if @strays == :one { result.is_empty() }
   claim @checked_outputs() == (old self).checked_outputs() + result
 
+  // After one fault, it can't run on for long.
+  claim if @is_bound_for_a_trap() and @state == :running {
+    cycles_to_check(@image.code, @pc) + max_cycles <= cycles_to_check(@image.code, old @pc)
+  }
+
   var outputs = List<u32>()
   for _ in 0..max_cycles {
     if @state != :running { break }
@@ -174,9 +182,15 @@ pub inline fn Core.step(edit self) -> u32? {
     @state == :trapped(:wrong_signature)
   }
 
+  // Any other instruction brings a check nearer.
+  claim if @is_bound_for_a_trap() and @state == :running {
+    cycles_to_check(@image.code, @pc) < cycles_to_check(@image.code, old @pc)
+  }
+
   if @state != :running { return none }
   @cycles += 1
   instruction = @image.code.get(@pc) else return @stop(:trapped(:outside_program))
+  proof a_check_gets_nearer(@image.code, @pc)
   a = Int(instruction.a)
   (left, right) = (@registers[a], @registers[Int(instruction.b)])
 
