@@ -148,8 +148,6 @@ pub proof fn every_field_counts(one: Instruction, other: Instruction, signature:
     one.fold_continuing(signature) != other.fold_continuing(signature)
   }
 
-  prove one.header() != other.header()
-
   headers_keep_apart(one.header(), other.header(), one.operand, signature)
   headers_keep_apart(~one.header(), ~other.header(), 0, signature)
 }
