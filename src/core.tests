@@ -32,6 +32,21 @@ test "the last word of memory can be used, and the next one traps" {
   expect core.state == :trapped(:outside_memory) and core.pc == 5
 }
 
+test "an address is the whole of its register plus the whole of its constant, and wraps" {
+  outside = each(Operation.load(:r3, :r0, 1 << 31), Operation.store(:r3, :r0, 1 << 31))
+  image = straight([
+    :set(:r2, 9),
+    :store(:r2, :r2, 0xffff_ffff),
+    :set(:r4, 0xffff_0008),
+    :load(:r3, :r4, 0x1_0000),
+    :output(:r3),
+    outside,
+  ])
+  var core = Core(image)
+  expect core.run(100) == [9]
+  expect core.state == :trapped(:outside_memory) and core.pc == 6
+}
+
 test "a run can be paused, and a halted core does nothing" {
   image = straight([:set(:r1, 7), :output(:r1)])
   var core = Core(image)
@@ -69,6 +84,13 @@ test "a skipped or repeated instruction fails the next check" {
   expect disturbed(2, [:jump(1)]) == ([], :trapped(:wrong_signature), 2)
   expect disturbed(3, [:skip]) == ([], :trapped(:wrong_signature), 4)
   expect disturbed(4, [:jump(0)]) == ([14], :trapped(:wrong_signature), 2)
+}
+
+test "a check that traps still takes its cycle" {
+  image = straight(two_outputs)
+  var core = Core(image)
+  core.disturb(:skip)
+  expect core.run(100) == [] and core.cycles == 2 and core.check_cycles == 1
 }
 
 test "an output whose check is skipped has no effect" {

@@ -1,8 +1,8 @@
-import ../arrive { Block, Checks, assemble }
+import ../arrive { Block, Checks, Operation, assemble }
 
 // Counts up to its input. With checks only at outputs, that's 0 input, 1 add_constant,
 // 2 branch_equal, 3 jump, 4 check, 5 output, 6 check and 7 halt.
-fn count_to_three(checks: Checks) -> Experiment {
+fn count_to(last: u32, checks: Checks, max_cycles: CycleLimit) -> Experiment {
   program = [
     Block { name: "start", body: [:input(:r1)], exit: :jump("count") },
     Block {
@@ -13,8 +13,10 @@ fn count_to_three(checks: Checks) -> Experiment {
     Block { name: "done", body: [:output(:r2)], exit: :halt },
   ]
 
-  Experiment(assemble(program, checks), [3], max_cycles: 100)
+  Experiment(assemble(program, checks), [last], max_cycles)
 }
+
+fn count_to_three(checks: Checks) -> Experiment { count_to(3, checks, max_cycles: 100) }
 
 fn skip_at(cycle: Size) -> Glitch { Glitch { cycle, fault: :skip } }
 
@@ -81,6 +83,43 @@ test "the ready-made glitches cover the whole run and the whole program" {
   expect Set.of(jumps).size == 13 * 8
   expect jumps == experiment.random_jumps(2000, seed: 1)
   expect jumps != experiment.random_jumps(2000, seed: 2)
+}
+
+test "a long run is followed to its end, wherever its glitches strike" {
+  set_time_limit(120s)
+
+  // It takes three cycles to count one, so a skipped count is made up three cycles later.
+  experiment = count_to(200_000, :outputs, max_cycles: 1_000_000)
+  expect experiment.outputs == [200_000] and experiment.cost.cycles == 600_004
+
+  glitches = [skip_at(600_001), skip_at(300_001), skip_at(1), skip_at(600_004)]
+  verdicts = [
+    caught(:wrong_signature, 1),
+    caught(:wrong_signature, 300_002),
+    caught(:wrong_signature, 600_002),
+    :no_effect,
+  ]
+
+  expect experiment.inject_each(glitches) == verdicts
+  expect glitches.map(glitch => experiment.inject([glitch]).verdict) == verdicts
+}
+
+test "the ready-made glitches cover a long run of a long program" {
+  set_time_limit(120s)
+  program = [
+    Block { name: "ring", body: List.filled(63_999, Operation.add(:r1, :r2)), exit: :jump("ring") },
+  ]
+  experiment = Experiment(assemble(program, :outputs), [], max_cycles: 320_000)
+  expect experiment.every_skip() == List.filled_by(320_000, cycle => skip_at(cycle))
+
+  // Each eighth of the run should get 50 jumps to each eighth of the program.
+  var counts = Map<(Int, Int), Int>()
+  for glitch in experiment.random_jumps(3200, seed: 1) {
+    :jump(address) = glitch.fault else panic("it's a jump")
+    counts.increment((glitch.cycle / 40_000, Int(address) / 8000))
+  }
+
+  expect counts.size == 64 and counts.all((_, count) => 25 <= count <= 75)
 }
 
 test "a verdict's text says how the run ended" {
