@@ -1,4 +1,4 @@
-import ../tests/programs { Shape, sample }
+import ../tests/programs { Shape, huge_sample, sample }
 import ./blocks { Block, place }
 
 const countdown: List<Block> = [
@@ -51,13 +51,31 @@ fn plain_opcodes(block: PlacedBlock, position: Int, checks: Checks) -> List<Text
   names
 }
 
-test "each policy adds just its own checks to any program" (seed: u64) {
-  program = sample(seed, each(Shape.all)).program
+fn expect_plain_layout(program: [Block], checks: Checks) {
   blocks = place(program)
-  for checks in Checks.all {
-    expected = List.filled_by(blocks.size, at => plain_opcodes(blocks[at], at, checks))
-    expect opcodes(program, checks) == expected.flat_map(names => names).join(" ")
+  var names = List<Text>(), starts = List<Int>(), destinations = List<u32>()
+  for position, block in blocks {
+    starts.push(names.size)
+    names += plain_opcodes(block, position, checks)
+    if block.exit is :branch(_, taken, _) { destinations.push(taken) }
+    if block.exit is :jump(to) | :branch(_, _, to) and to != position + 1 { destinations.push(to) }
   }
+
+  code = lay_out(blocks, checks)
+  expect code.map(each_one => "{each_one.opcode}") == names
+  expect code.filter(each_one => each_one.opcode.jumps).map(jump => Int(jump.target))
+    == destinations.map(to => starts[to])
+}
+
+test "each policy adds just its own checks to any program" (seed: u64) {
+  expect_plain_layout(sample(seed, each(Shape.all)).program, each(Checks.all))
+}
+
+test "a program that nearly fills the memory gets just those checks too" {
+  set_time_limit(120s)
+  program = huge_sample().program
+  expect lay_out(place(program), :instructions).size > 55_000
+  for checks in Checks.all { expect_plain_layout(program, checks) }
 }
 
 test "a branch is linked to the start of its block" {

@@ -13,6 +13,16 @@ pub type Shape = small | long
 pub fn sample(seed: u64, shape: Shape) -> Sample {
   var rng = random.new(seed)
   count = 1 + rng.below(if shape == :small { 8 } else { 100 })
+  sample_of(edit rng, shape, count)
+}
+
+// With a check before each instruction, it takes nearly all of the memory.
+pub fn huge_sample() -> Sample {
+  var rng = random.new(1)
+  sample_of(edit rng, :long, 11_000)
+}
+
+fn sample_of(edit rng: Rng, shape: Shape, count: Int) -> Sample {
   registers = Register.all.filter(register => shape == :long or Int(register) % 5 == 0)
   program = List.filled_by(count, index => Block {
     name: "b{index}",
