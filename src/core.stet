@@ -132,6 +132,8 @@ pub fn Core.new(image: Image, inputs: [u32] = []) -> Core {
 
 // Knocks a running core's program counter off course, and leaves all else alone.
 pub fn Core.disturb(edit self, fault: Fault) {
+  claim if @state == :running and fault is :jump(address) { @pc == address }
+  claim if @state == :running and fault == :skip { @pc == (old @pc + 1) % 65_536 }
   claim @checked_outputs() == (old self).checked_outputs()
 
   landing = match fault {
