@@ -65,8 +65,8 @@ instructions    50.0%    50.0%   11986       0        288           1.4      2
 ```
 
 There's always a check before each output and halt, and wherever a block has `:check`. `:outputs`
-adds no others, `:loops` one on each trip round a loop, `:blocks` one at the end of each block, and
-`:instructions` one before each instruction.
+adds no others, `:loops` one at the end of each block that closes a loop, `:blocks` one at the end of
+each block, and `:instructions` one before each instruction. Where a check is there already, it serves.
 
 ## The processor
 
@@ -85,29 +85,47 @@ out wrong, are neither modeled nor caught.
 
 ## What's proved
 
-These hold for every program that assembles, on any inputs. The first, third and fourth are stated
-in [proved.stet](proved.stet), and the second on `Image`.
+These hold for every program that assembles, on any inputs. The rules about whole runs are stated in
+[proved.stet](proved.stet), and the others on the types and functions that they're about.
 
-- An undisturbed program never fails a check, and none of its outputs is held back. It can only trap
-  by loading or storing outside the data memory.
+**With no faults**
+- A program never fails a check, and none of its outputs is held back. It only stops at a halt, at
+  an input when there's none left, or at a load or store whose address is outside the data memory.
 - All routes into a join arrive with exactly the same signature.
-- However many faults strike, a step only outputs if the step before it passed the check at the
-  address before it. That `run` returns just its steps' outputs is only tested.
-- After a single skip or stray jump, nothing more is output, the core never halts normally, and any
-  check that it reaches traps. Several faults in one run can cancel out.
 
-The last relies on every address having its own signature. That's checked on every assembly, which
-starts again from another seed if two are the same.
+**With one skip or stray jump**
+- Nothing more is output, the core never halts normally, and any check that it reaches traps.
+- With any policy but `:outputs`, it traps within the program's length plus two cycles, unless the
+  input runs out first. That an experiment reports this latency is only tested.
 
-It's also proved that a step never allocates, and that a summary counts each kind of verdict rightly.
+Both rely on every address having its own signature. That's checked on every assembly, which starts
+again from another seed if two are the same.
+
+**With any number of faults**, which can cancel out
+- `step`, `run` and `inject` return just the values of those outputs that ran straight after a passed
+  check at the address before them. That `inject` makes its glitches strike at the right cycles is
+  only tested.
+
+**Of the code and the reports**
+- With any policy but `:outputs`, no legal route goes backward without a check, so every loop has one.
+- A program has no more checks than the rules above add up to, taking a block to close a loop if its
+  exit goes backward in memory. That such an exit really closes a loop is only tested, and so is that
+  one check serves where two are asked for.
+- Every bit of an instruction's fields is in its word, and the word is folded in by the formula above.
+- A summary has the right count of each kind of verdict, and the right total and worst latency.
+- A step never allocates.
 
 ## What's only tested
 
+The random programs have up to 100 blocks. Single cases fill the memory, or run for 600,000 cycles.
+
+- That a valid program assembles, and that the others are refused.
 - That the assembled code computes what its blocks say, against a plain interpreter of the blocks.
-- Verdicts, latencies and outputs under glitches, against a plain processor that reads encoded words.
-- Where each policy puts its checks, that only joins get corrections, and the reported costs.
-- That with any policy but `:outputs`, a stray jump is caught within the program's length plus two
-  cycles, unless the input or the cycles run out first.
+- Verdicts, latencies and costs, against a plain processor that reads encoded words, and that the
+  outputs before a glitch are those of the undisturbed run.
+- Exactly where each policy puts its checks, against a plain layout, and that only joins get corrections.
+- That `:instructions` catches a stray jump within two cycles.
+- The ready-made glitches, the mean latency, the shares of the cost, listings and messages.
 
 ## Speed
 
