@@ -78,6 +78,18 @@ test "a program that nearly fills the memory gets just those checks too" {
   for checks in Checks.all { expect_plain_layout(program, checks) }
 }
 
+test "targets are right in a program with a branch at nearly every address" {
+  set_time_limit(120s)
+  count = 65_534
+  var program = List.filled_by(count, index => Block {
+    name: "b{index}",
+    exit: :branch(:equal(:r1, :r2), "b{min(index + 2, count)}", "b{index + 1}"),
+  })
+
+  program.push(Block { name: "b{count}", exit: :halt })
+  expect_plain_layout(program, :loops)
+}
+
 test "a branch is linked to the start of its block" {
   expect lay_out(place(countdown), :blocks)[4]
     == Instruction { opcode: :branch_less, a: :r2, b: :r1, target: 2 }
