@@ -14,7 +14,8 @@
 4. After a single skip or stray jump, nothing more is output, and the next check traps.
 5. Checks and corrections never change what a program computes.
 6. What's reported of a glitch, and of the checks' cost, is what a run of the core really gives.
-7. With any policy but `:outputs`, every loop has a check, so a core that has gone astray can't run on for long.
+7. With any policy but `:outputs`, every loop has a check, so a core that has gone astray can't run
+   on for long.
 8. A policy adds no checks but those that README.md gives it.
 
 ## Other rules

@@ -65,8 +65,9 @@ instructions    50.0%    50.0%   11986       0        288           1.4      2
 ```
 
 There's always a check before each output and halt, and wherever a block has `:check`. `:outputs`
-adds no others, `:loops` one at the end of each block that closes a loop, `:blocks` one at the end of
-each block, and `:instructions` one before each instruction. Where a check is there already, it serves.
+adds no others, `:loops` one at the end of each block that closes a loop, `:blocks` one at the end
+of each block, and `:instructions` one before each instruction. Where a check is there already, it
+serves.
 
 ## The processor
 
@@ -102,16 +103,18 @@ Both rely on every address having its own signature. That's checked on every ass
 again from another seed if two are the same.
 
 **With any number of faults**, which can cancel out
-- `step`, `run` and `inject` return just the values of those outputs that ran straight after a passed
-  check at the address before them. That `inject` makes its glitches strike at the right cycles is
-  only tested.
+- `step`, `run` and `inject` return just the values of those outputs that ran straight after a
+  passed check at the address before them. That `inject` makes its glitches strike at the right
+  cycles is only tested.
 
 **Of the code and the reports**
-- With any policy but `:outputs`, no legal route goes backward without a check, so every loop has one.
+- With any policy but `:outputs`, no legal route goes backward without a check, so every loop has
+  one.
 - A program has no more checks than the rules above add up to, taking a block to close a loop if its
-  exit goes backward in memory. That such an exit really closes a loop is only tested, and so is that
-  one check serves where two are asked for.
-- Every bit of an instruction's fields is in its word, and the word is folded in by the formula above.
+  exit goes backward in memory. That such an exit really closes a loop is only tested, and so is
+  that one check serves where two are asked for.
+- Every bit of an instruction's fields is in its word, and the word is folded in by the formula
+  above.
 - A summary has the right count of each kind of verdict, and the right total and worst latency.
 - A step never allocates.
 
@@ -123,7 +126,8 @@ The random programs have up to 100 blocks. Single cases fill the memory, or run 
 - That the assembled code computes what its blocks say, against a plain interpreter of the blocks.
 - Verdicts, latencies and costs, against a plain processor that reads encoded words, and that the
   outputs before a glitch are those of the undisturbed run.
-- Exactly where each policy puts its checks, against a plain layout, and that only joins get corrections.
+- Exactly where each policy puts its checks, against a plain layout, and that only joins get
+  corrections.
 - That `:instructions` catches a stray jump within two cycles.
 - The ready-made glitches, the mean latency, the shares of the cost, listings and messages.
 
