@@ -45,7 +45,7 @@ Those misses jumped back to the `input`, where the core stopped for want of anot
 
 | Call | What it does |
 |-|-|
-| `assemble(blocks, checks)` | Returns a signed `Image`, or fails if there are no blocks, a name is repeated or unknown, or the code doesn't fit. |
+| `assemble(blocks, checks = :loops)` | Returns a signed `Image`, or fails if there are no blocks, a name is repeated or unknown, or the code doesn't fit. |
 | `image.listing()` | Shows each instruction and the signature expected there. They're also in `image.code` and `image.signatures`. |
 | `Core(image, inputs)` | A processor to drive yourself, with `step()`, `run(max_cycles)` and `disturb(fault)`. |
 | `Experiment(image, inputs, max_cycles)` | Makes an undisturbed run, and keeps its `outputs`, `final_state` and `cost`. |

@@ -75,3 +75,8 @@ test "a join of n routes has n - 1 corrections, and nothing else has any" (
     expect jumps.count(jump => jump.operand != 0) == routes - 1
   }
 }
+
+test "a caller who names no policy gets `:loops`" (seed: u64) {
+  program = sample(seed, each(Shape.all)).program
+  expect assemble(program).code == assemble(program, :loops).code
+}
