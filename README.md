@@ -41,7 +41,9 @@ caught in 2 cycles (wrong signature)
 879 caught, 87 missed, 90 no effect
 ```
 
-Those misses jumped back to the `input`, where the core stopped for want of another.
+Those misses jumped back to the `input`, where the core stopped for want of another. A glitch is
+missed whenever its run ends with no trap, even if it's only cut short by the input or `max_cycles`.
+The verdict says how the run ended, and a summary counts all misses together.
 
 | Call | What it does |
 |-|-|
@@ -66,8 +68,8 @@ instructions    50.0%    50.0%   11986       0        288           1.4      2
 
 There's always a check before each output and halt, and wherever a block has `:check`. `:outputs`
 adds no others, `:loops` one at the end of each block that closes a loop, `:blocks` one at the end
-of each block, and `:instructions` one before each instruction. Where a check is there already, it
-serves.
+of each block, and `:instructions` one before each instruction. Where the same block has a check there
+already, it serves. Blocks never share one.
 
 ## The processor
 
@@ -84,6 +86,10 @@ words or cycles. A branch that isn't taken folds in its inverted header and no o
 Only the program counter is protected. Glitches in data, such as one that makes a comparison come
 out wrong, are neither modeled nor caught.
 
+Two faults can cancel out, so that the checks pass and a wrong value is output. In ordinary code
+that's rare, but far likelier than 1 in 2^32: an operand is XORed with the next header, so
+`set r2, 2` and a branch to 15 fold in just like `set r2, 6` and a branch to 11.
+
 ## What's proved
 
 These hold for every program that assembles, on any inputs. The rules about whole runs are stated in
@@ -94,7 +100,7 @@ These hold for every program that assembles, on any inputs. The rules about whol
   an input when there's none left, or at a load or store whose address is outside the data memory.
 - All routes into a join arrive with exactly the same signature.
 
-**With one skip or stray jump**
+**With one skip or stray jump** that moves the program counter
 - Nothing more is output, the core never halts normally, and any check that it reaches traps.
 - With any policy but `:outputs`, it traps within the program's length plus two cycles, unless the
   input runs out first. That an experiment reports this latency is only tested.
@@ -102,17 +108,17 @@ These hold for every program that assembles, on any inputs. The rules about whol
 Both rely on every address having its own signature. That's checked on every assembly, which starts
 again from another seed if two are the same.
 
-**With any number of faults**, which can cancel out
+**With any number of faults**
 - `step`, `run` and `inject` return just the values of those outputs that ran straight after a
-  passed check at the address before them. That `inject` makes its glitches strike at the right
-  cycles is only tested.
+  passed check at the address before them. Those values may be wrong, if the faults cancel out.
+  That `inject` makes its glitches strike at the right cycles is only tested.
 
 **Of the code and the reports**
 - With any policy but `:outputs`, no legal route goes backward without a check, so every loop has
   one.
 - A program has no more checks than the rules above add up to, taking a block to close a loop if its
   exit goes backward in memory. That such an exit really closes a loop is only tested, and so is
-  that one check serves where two are asked for.
+  that one check serves where a block needs two.
 - Every bit of an instruction's fields is in its word, and the word is folded in by the formula
   above.
 - A summary has the right count of each kind of verdict, and the right total and worst latency.
@@ -128,7 +134,8 @@ The random programs have up to 100 blocks. Single cases fill the memory, or run 
   outputs before a glitch are those of the undisturbed run.
 - Exactly where each policy puts its checks, against a plain layout, and that only joins get
   corrections.
-- That `:instructions` catches a stray jump within two cycles.
+- That `:instructions` catches a stray jump within two cycles, unless the input or `max_cycles` runs
+  out first.
 - The ready-made glitches, the mean latency, the shares of the cost, listings and messages.
 
 ## Speed
@@ -136,3 +143,4 @@ The random programs have up to 100 blocks. Single cases fill the memory, or run 
 bench/main.stet, built like the demo, runs 200 to 300 million instructions a second on one core,
 judges 3 to 4 million glitches of the relay a second, and assembles a full memory in about 10 ms. A
 glitch costs as many cycles as it stays uncaught, so one that's missed may take all of `max_cycles`.
+A program whose constants are crafted to make signatures repeat can take minutes to assemble.

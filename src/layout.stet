@@ -9,7 +9,7 @@ import ./loops { checks_its_loops }
 pub type Checks =
   // No others, so a loop with no output can run astray forever.
   | outputs
-  // One on each trip round a loop, so a core that keeps running always meets a check.
+  // One at the end of each block that closes a loop, so a core that keeps running meets a check.
   | loops
   // One at the end of each block.
   | blocks
