@@ -1,6 +1,21 @@
 # Notes
 
 ## Open questions
+- **Should it be harder for two faults to cancel out?** In a four-way switch of 22 instructions, one
+  of 10,802 pairs of stray jumps gets a wrong output past every check (src/experiment.tests has it).
+  SPEC.md's rules still hold, and it's reported as missed. Stirring the operand before it's folded
+  in should make such pairs rarer, but would change every signature, and no formula rules them out.
+- **Should a run that's cut short count as a miss?** It does, so all 87 misses in README.md's example
+  come from its input running out, and even `:instructions` has misses. A verdict of its own would
+  keep those apart from glitches that got past a check, but would change `Verdict` and `Summary`.
+- **Should a core that has gone astray trap when its input runs out?** It stops as `:out_of_input`,
+  just as a healthy controller does, and only an experiment tells them apart. A check before each
+  input would catch most such cases, for one more cycle each.
+- **Should a program's own bad load or store count as catching a glitch?** It does, which flatters
+  the checks if the undisturbed run traps too. Counting only the other traps would drop real catches.
+- **Will programs from strangers be assembled?** It's assumed not. Seeds are tried in order from 0,
+  so crafted constants can spoil one each, and a full memory then takes about 100 s and not 10 ms.
+  Drawing the seeds from a hash of the code would stop that, but would change the signatures.
 - **Is "the check just before" an output the one before it in memory, or in time?** Both are
   required: the instruction executed last has to be the check at the address before the output.
   With only one of them, a stray jump could use another output's check, or a stale one.
