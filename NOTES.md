@@ -5,9 +5,10 @@
   of 10,802 pairs of stray jumps gets a wrong output past every check (src/experiment.tests has it).
   SPEC.md's rules still hold, and it's reported as missed. Stirring the operand before it's folded
   in should make such pairs rarer, but would change every signature, and no formula rules them out.
-- **Should a run that's cut short count as a miss?** It does, so all 87 misses in README.md's example
-  come from its input running out, and even `:instructions` has misses. A verdict of its own would
-  keep those apart from glitches that got past a check, but would change `Verdict` and `Summary`.
+- **Should a run that's cut short count as a miss?** It does, so all 87 misses in README.md's
+  example come from its input running out, and even `:instructions` has misses. A verdict of its own
+  would keep those apart from glitches that got past a check, but would change `Verdict` and
+  `Summary`.
 - **Should a core that has gone astray trap when its input runs out?** It stops as `:out_of_input`,
   just as a healthy controller does, and only an experiment tells them apart. A check before each
   input would catch most such cases, for one more cycle each.

@@ -68,8 +68,8 @@ instructions    50.0%    50.0%   11986       0        288           1.4      2
 
 There's always a check before each output and halt, and wherever a block has `:check`. `:outputs`
 adds no others, `:loops` one at the end of each block that closes a loop, `:blocks` one at the end
-of each block, and `:instructions` one before each instruction. Where the same block has a check there
-already, it serves. Blocks never share one.
+of each block, and `:instructions` one before each instruction. Where the same block has a check
+there already, it serves. Blocks never share one.
 
 ## The processor
 
