@@ -1,0 +1,84 @@
+// Pairs of stray jumps in a switch, whose cases differ only in small constants and nearby
+// addresses.
+
+import arrive { Block, Core, Detection, Experiment, Glitch, Trial, assemble }
+
+// It outputs 100 more than its input if that's one of the codes, and otherwise 999.
+fn switch(codes: [u32], input: u32) -> Experiment {
+  tests = codes.map(code => "is {code}") + ["unknown"]
+  var program: List<Block> = [Block { name: "start", body: [:input(:r1)], exit: :jump(tests[0]) }]
+  for index, code in codes {
+    program += [
+      Block {
+        name: tests[index],
+        body: [:set(:r2, code)],
+        exit: :branch(:equal(:r1, :r2), "do {code}", tests[index + 1]),
+      },
+      Block { name: "do {code}", body: [:set(:r3, 100 + code)], exit: :jump("done") },
+    ]
+  }
+
+  program += [
+    Block { name: "unknown", body: [:set(:r3, 999)], exit: :jump("done") },
+    Block { name: "done", body: [:output(:r3)], exit: :halt },
+  ]
+
+  Experiment(assemble(program, :loops), [input], max_cycles: 100)
+}
+
+fn jump(cycle: Size, to: Size) -> Glitch { Glitch { cycle, fault: :jump(u16(to)) } }
+
+fn silently_caught(latency: Int) -> Trial {
+  Trial { verdict: :caught(Detection { trap: :wrong_signature, latency }), outputs: [] }
+}
+
+test "a detour through another case's test is caught" {
+  expect switch([0, 2, 4, 6], 2).inject([jump(3, to: 7), jump(5, to: 5)]) == silently_caught(9)
+}
+
+test "a detour into another case's action is caught" {
+  expect switch([0, 2, 4], 4).inject([jump(1, to: 5), jump(3, to: 13)]) == silently_caught(4)
+}
+
+// A wrong signature stays wrong, so the only second jump that can get past a check is one to the
+// address that expects the signature which the core has by then.
+fn pairs_that_cancel(experiment: Experiment) -> List<List<Glitch>> {
+  signatures = experiment.image.signatures
+  var pairs = List<List<Glitch>>()
+  for cycle in 0..experiment.cost.cycles {
+    for landing in 0..signatures.size {
+      var core = Core(experiment.image, experiment.inputs)
+      _ = core.run(cycle)
+      if landing == core.pc { continue }
+      core.disturb(:jump(u16(landing)))
+      while core.state == :running {
+        if signatures.find(core.signature) is some(way_back) {
+          pairs.push([jump(cycle, to: landing), jump(core.cycles, to: way_back)])
+        }
+
+        _ = core.step()
+      }
+    }
+  }
+
+  pairs
+}
+
+test "no pair of jumps gets a wrong output from a switch of 2 to 16 cases" {
+  set_time_limit(120s)
+  var wrong = 0
+  for spacing in 1..=2 {
+    for count in 2..=16 {
+      codes = List.filled_by(count, index => u32(index * spacing))
+      for code in codes {
+        experiment = switch(codes, code)
+        expect experiment.outputs == [100 + code]
+        wrong += pairs_that_cancel(experiment).count(pair => {
+          experiment.inject(pair).outputs.any(value => value != 100 + code)
+        })
+      }
+    }
+  }
+
+  expect wrong == 0
+}
