@@ -26,6 +26,52 @@ test "a branch's two arms get different signatures" (signature: Signature, targe
   expect branch.fold_jumping(signature) != branch.fold_continuing(signature)
 }
 
+// Small numbers, small negative ones, and flags.
+fn ordinary_constants() -> List<u32> {
+  List.filled_by(40, index => u32.wrap(index - 8)) + List.filled_by(32, bit => u32(1) << bit)
+}
+
+// Each opcode with each register, and with ordinary constants or nearby addresses if it takes them.
+fn ordinary_instructions() -> List<Instruction> {
+  var instructions = Set<Instruction>()
+  for opcode in Opcode.all {
+    instructions.extend(Register.all.map(a => Instruction { opcode, a }))
+    if opcode is :set | :add_constant | :load | :store {
+      instructions.extend(ordinary_constants().map(operand => Instruction { opcode, operand }))
+    }
+
+    if opcode.jumps {
+      instructions.extend(List.filled_by(32, at => Instruction { opcode, target: u16(at) }))
+    }
+  }
+
+  instructions.keys()
+}
+
+// The signature after each of these instructions, for each way that it can go.
+fn signatures_after(instructions: [Instruction], signature: Signature) -> List<Signature> {
+  var after = List<Signature>()
+  for instruction in instructions {
+    if instruction.opcode.continues { after.push(instruction.fold_continuing(signature)) }
+    if instruction.opcode.jumps { after.push(instruction.fold_jumping(signature)) }
+  }
+
+  after
+}
+
+test "different runs of ordinary instructions share a signature no more often than by chance" {
+  set_time_limit(120s)
+  instructions = ordinary_instructions()
+  after_one = signatures_after(instructions, each(0, 0x1234_5678))
+  after_two = after_one.flat_map(signature => signatures_after(instructions, signature))
+  signatures = after_one + after_two
+
+  // Random numbers would repeat about 37 times, give or take 6.
+  repeats = signatures.size - Set.of(signatures).size
+  by_chance = (signatures.size * signatures.size / 2) >> 32
+  expect repeats <= 2 * by_chance
+}
+
 // Every field is set, so a text that shows the wrong one, or one too many, can't match.
 fn text_of(opcode: Opcode, operand: u32 = 0x00ab_cdef) -> Text {
   "{Instruction { opcode, a: :r10, b: :r3, target: 65_001, operand }}"
