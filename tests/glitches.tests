@@ -1,5 +1,6 @@
 import arrive {
-  Checks, Cost, Detection, Experiment, Fault, Glitch, State, Trial, Verdict, assemble,
+  Checks, Core, Cost, Detection, Experiment, Fault, Glitch, Instruction, State, Trial, Verdict,
+  assemble,
 }
 import random
 import ./programs { Shape, sample }
@@ -134,6 +135,40 @@ test "one glitch never leads to a wrong output" (seed: u64, checks: Checks) {
   for glitch in any_glitches(seed, experiment, 20) {
     outputs = experiment.inject([glitch]).outputs
     expect outputs == experiment.outputs.first_items(outputs.size)
+  }
+}
+
+// A correction only serves the signature, so it's no part of what an instruction does.
+fn next_action(core: Core) -> Instruction? {
+  instruction = try core.image.code.get(core.pc)
+  if instruction.opcode.jumps { Instruction { ..instruction, operand: 0 } } else { instruction }
+}
+
+// A second jump could take a core that's astray to any address that expects its signature. That's
+// harmless only if it has done just what it would have anyway. The seeds are fixed, since among
+// enough programs some signatures would match by chance.
+test "only the very same instructions give a stray core a signature that's expected somewhere" {
+  set_time_limit(120s)
+  drawn = sample(u64(each(0..2000)), :small)
+  image = assemble(drawn.program)
+  var start = Core(image, drawn.inputs)
+  while start.state == :running and start.cycles < 20 {
+    for landing in 0..image.code.size {
+      if landing == start.pc { continue }
+      var undisturbed = copy start, stray = copy start, has_done_the_same = true
+      stray.disturb(:jump(u16(landing)))
+      while stray.state == :running {
+        if image.signatures.has(stray.signature) {
+          expect has_done_the_same and stray.signature == undisturbed.signature
+        }
+
+        if next_action(stray) != next_action(undisturbed) { has_done_the_same = false }
+        _ = stray.step()
+        _ = undisturbed.step()
+      }
+    }
+
+    _ = start.step()
   }
 }
 
