@@ -1,10 +1,6 @@
 # Notes
 
 ## Open questions
-- **Should it be harder for two faults to cancel out?** In a four-way switch of 22 instructions, one
-  of 10,802 pairs of stray jumps gets a wrong output past every check (src/experiment.tests has it).
-  SPEC.md's rules still hold, and it's reported as missed. Stirring the operand before it's folded
-  in should make such pairs rarer, but would change every signature, and no formula rules them out.
 - **Should a run that's cut short count as a miss?** It does, so all 87 misses in README.md's
   example come from its input running out, and even `:instructions` has misses. A verdict of its own
   would keep those apart from glitches that got past a check, but would change `Verdict` and
@@ -33,6 +29,8 @@
 7. With any policy but `:outputs`, every loop has a check, so a core that has gone astray can't run
    on for long.
 8. A policy adds no checks but those that README.md gives it.
+9. A signature depends on the instructions executed, and not on where they sit. Small constants and
+   nearby addresses cancel each other no more often than chance.
 
 ## Other rules
 - The assembler chooses the order of the blocks in memory, and leaves out those that can't be reached.

@@ -77,18 +77,24 @@ It has 16 registers and 256 words of data, all of 32 bits, and room for 65,536 i
 take a cycle each. [src/blocks.stet](src/blocks.stet) lists the operations. An instruction has a
 32-bit header (opcode, two registers and a target) and a 32-bit operand, and is folded in by
 
-    signature = rotate_left((signature ^ header) * 0x9e3779b1, 15) ^ operand
+    stirred   = (signature ^ scramble(scramble(header))) * 0x9e3779b1
+    signature = rotate_left(stirred, 15) ^ scramble(operand)
+
+    scramble(x) = spread(spread(spread(x) * 0x045d9f3b) * 0x045d9f3b)
+    spread(x)   = x ^ (x >> 16)
 
 A check's operand is the signature that it expects. A jump's or a branch's is its correction: one
 route into a join sets the signature there, and the others are corrected to match, at no cost in
-words or cycles. A branch that isn't taken folds in its inverted header and no operand.
+words or cycles. A branch that isn't taken folds in its inverted header and an operand of zero.
 
 Only the program counter is protected. Glitches in data, such as one that makes a comparison come
 out wrong, are neither modeled nor caught.
 
-Two faults can cancel out, so that the checks pass and a wrong value is output. In ordinary code
-that's rare, but far likelier than 1 in 2^32: an operand is XORed with the next header, so
-`set r2, 2` and a branch to 15 fold in just like `set r2, 6` and a branch to 11.
+Two faults can cancel out, so that the checks pass and a wrong value may be output. Scrambling keeps
+small constants and nearby addresses from doing that more often than chance, which is about 1 in 2^32
+for a pair of faults. But no formula rules out every cancellation, and constants can be chosen to
+make one. A signature also depends on the instructions executed and not on where they sit, so running
+the very same instructions from other addresses passes.
 
 ## What's proved
 
@@ -136,6 +142,8 @@ The random programs have up to 100 blocks. Single cases fill the memory, or run 
   corrections.
 - That `:instructions` catches a stray jump within two cycles, unless the input or `max_cycles` runs
   out first.
+- That ordinary instructions cancel no more often than chance, and that no pair of jumps gets a wrong
+  output from 30 switches of 2 to 16 cases.
 - The ready-made glitches, the mean latency, the shares of the cost, listings and messages.
 
 ## Speed

@@ -15,12 +15,12 @@ test "a stray jump doesn't open the breaker" {
 test "the listing shows where the relay's routes join" {
   listing = relay_with(:loops).image.listing()
   expect listing.lines()[12..18] == [
-    "   12  ccd955f3  branch_less r5, r4 to 15",
-    "   13  fb89d9a3  move r6, r0",
-    "   14  4259d749  jump to 16, correct by 3364e0e8",
-    "   15  479e5740  add_constant r6, 1",
-    "   16  c9a014ea  check c9a014ea",
-    "   17  4e451101  branch_less r6, r7 to 5, correct by 25e69747",
+    "   12  4503b0d2  branch_less r5, r4 to 15",
+    "   13  da735365  move r6, r0",
+    "   14  959cd3ad  jump to 16, correct by 0beb7f9e",
+    "   15  6c4d8afc  add_constant r6, 1",
+    "   16  2051c1ae  check 2051c1ae",
+    "   17  0d5dc77f  branch_less r6, r7 to 5, correct by 79ec941e",
   ]
 }
 

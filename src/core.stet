@@ -265,7 +265,7 @@ inline fn Core.jump(edit self, instruction: Instruction) -> u32? {
   proof folding_keeps_apart(instruction, @image.signatures[@pc], @signature)
   @history = proof_only(@history + [@snapshot()])
   @passed_check = none
-  @signature = instruction.fold_jumping(@signature)
+  @signature = @image.fold_jumping_at(@pc, @signature)
   @pc = instruction.target
   none
 }

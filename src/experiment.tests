@@ -62,37 +62,6 @@ test "latency is counted from the first glitch that has an effect" {
     == Trial { verdict: caught(:unchecked, 5), outputs: [] }
 }
 
-fn case(code: u32, otherwise: Text) -> List<Block> {
-  [
-    Block {
-      name: "is {code}",
-      body: [:set(:r2, code)],
-      exit: :branch(:equal(:r1, :r2), "do {code}", otherwise),
-    },
-    Block { name: "do {code}", body: [:set(:r3, 100 + code)], exit: :jump("done") },
-  ]
-}
-
-// The case for 2 is at address 3 and branches to 15, and the case for 6 is at 7 and branches to 11.
-// They fold in alike, since an operand and the next header are XORed and 2 ^ 15 == 6 ^ 11.
-test "two jumps that cancel out are missed, and their wrong output is reported" {
-  program = [Block { name: "start", body: [:input(:r1)], exit: :jump("is 0") }]
-    + case(0, "is 2")
-    + case(2, "is 4")
-    + case(4, "is 6")
-    + case(6, "unknown")
-    + [
-      Block { name: "unknown", body: [:set(:r3, 999)], exit: :jump("done") },
-      Block { name: "done", body: [:output(:r3)], exit: :halt },
-    ]
-
-  experiment = Experiment(assemble(program, :loops), [2], max_cycles: 100)
-  detour = [Glitch { cycle: 3, fault: :jump(7) }, Glitch { cycle: 5, fault: :jump(5) }]
-  expect experiment.outputs == [102]
-  expect experiment.inject(detour) == Trial { verdict: :missed(:halted), outputs: [999] }
-  expect experiment.inject_each(detour).all(verdict => verdict is :caught(_))
-}
-
 test "every glitch of a long burst strikes" {
   body = List.filled(1000, Operation.add_constant(:r1, 1)) + [Operation.output(:r1)]
   image = assemble([Block { name: "start", body, exit: :halt }], :outputs)

@@ -7,10 +7,10 @@ import ./instruction { Address, Imprint, Instruction, Signature, max_instruction
 pub type Image {
   pub readonly code: List<Instruction>,
   pub readonly signatures: List<Signature>,
-  // These save the core from encoding each instruction as it runs.
-  imprints: List<Imprint>,
+  // These save the core from encoding and scrambling each instruction as it runs.
+  imprints: List<Imprints>,
 }
-  claim @imprints == @code.map(instruction => instruction.continuing_imprint())
+  claim @imprints == @code.map(imprints_of)
   claim is_well_formed(@code) and @signatures.size == @code.size
   // Every route into an address, and so into a join, arrives with that address's signature.
   claim every at, instruction in @code {
@@ -29,6 +29,12 @@ pub type Image {
   }
   // A signature that's right for one address is wrong for all the others.
   claim are_distinct(@signatures)
+
+data Imprints { continuing: Imprint, jumping: Imprint }
+
+fn imprints_of(instruction: Instruction) -> Imprints {
+  Imprints { continuing: instruction.continuing_imprint(), jumping: instruction.jumping_imprint() }
+}
 
 // No legal route leaves the code, or reaches a guarded instruction except through its check.
 pub spec fn is_well_formed(code: [Instruction]) -> Bool {
@@ -81,8 +87,7 @@ pub fn sign(code: [Instruction]) -> Image {
     signatures = expected_signatures(code, u32(seed))
     if has_no_repeats(signatures) {
       signed = with_operands(code, signatures)
-      imprints = signed.map(instruction => instruction.continuing_imprint())
-      return Image { code: signed, signatures, imprints }
+      return Image { code: signed, signatures, imprints: signed.map(imprints_of) }
     }
   }
 
@@ -148,12 +153,8 @@ fn with_operand(
 
   if instruction.opcode == :check { return Instruction { ..instruction, operand: signature } }
   if not instruction.opcode.jumps { return instruction }
-  correction = uncorrected(instruction, signature) ^ signatures[instruction.target]
-  corrected = Instruction { ..instruction, operand: correction }
-
-  // A correction flips just its own bits of the signature.
-  prove corrected.fold_jumping(signature) == uncorrected(instruction, signature) ^ correction
-  corrected
+  correction = instruction.correction(signature, signatures[instruction.target])
+  Instruction { ..instruction, operand: correction }
 }
 
 fn has_no_repeats(signatures: [Signature]) -> Bool {
@@ -171,7 +172,14 @@ internal fn Image.fold_continuing_at(self, at: Address, signature: Signature) ->
   require at < @code.size
   claim result == @code[at].fold_continuing(signature)
 
-  @imprints[at].fold(signature)
+  @imprints[at].continuing.fold(signature)
+}
+
+internal fn Image.fold_jumping_at(self, at: Address, signature: Signature) -> Signature {
+  require at < @code.size
+  claim result == @code[at].fold_jumping(signature)
+
+  @imprints[at].jumping.fold(signature)
 }
 
 pub fn Image.check_count(self) -> Size { @code.count(instruction => instruction.opcode == :check) }

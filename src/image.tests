@@ -29,7 +29,7 @@ test "a jump to itself is corrected back to the first signature" {
 
 test "another seed is tried when two addresses would share a signature" {
   var code =
-    List.filled_by(max_instructions - 1, at => Instruction { opcode: :set, operand: u32(at + 1) })
+    List.filled_by(max_instructions - 1, at => Instruction { opcode: :set, operand: u32(at + 2) })
   code.push(Instruction { opcode: :jump, target: 0 })
   expect not has_no_repeats(expected_signatures(code, 0))
   expect Set.of(sign(code).signatures).size == max_instructions

@@ -99,31 +99,65 @@ pub fn Instruction.fold_continuing(self, signature: Signature) -> Signature {
   @continuing_imprint().fold(signature)
 }
 
-fn Instruction.jumping_imprint(self) -> Imprint { Imprint { header: @header(), operand: @operand } }
+// The operand with which this jump or branch would turn `signature` into the one that's wanted.
+internal fn Instruction.correction(self, signature: Signature, wanted: Signature) -> u32 {
+  claim Instruction { ..self, operand: result }.fold_jumping(signature) == wanted
+
+  difference = stir(signature ^ @jumping_imprint().header) ^ wanted
+  proof unscrambling_is_undone(difference)
+  unscramble(difference)
+}
+
+internal fn Instruction.jumping_imprint(self) -> Imprint { imprint_of(@header(), @operand) }
 
 // A branch that isn't taken leaves out its correction and inverts its header, so that its two arms
 // differ even when the correction is zero.
 internal fn Instruction.continuing_imprint(self) -> Imprint {
-  if @opcode.jumps { return Imprint { header: ~@header(), operand: 0 } }
-  Imprint { header: @header(), operand: @operand }
+  if @opcode.jumps { return imprint_of(~@header(), 0) }
+  imprint_of(@header(), @operand)
 }
 
 // The bits that an executed instruction contributes to the signature.
 internal data Imprint { header: u32, operand: u32 }
+
+// Ordinary instructions differ in only a few bits, which would often cancel if they were folded in
+// as they are. An operand meets the next header, so that's scrambled once more, or a constant such
+// as 1 << 28 would cancel the header that has the same bits.
+fn imprint_of(header: u32, operand: u32) -> Imprint {
+  Imprint { header: scramble(scramble(header)), operand: scramble(operand) }
+}
 
 // The operand goes in last, so a correction can turn the result into any signature that's wanted.
 internal fn Imprint.fold(self, signature: Signature) -> Signature {
   stir(signature ^ @header) ^ @operand
 }
 
-// It's odd, so no two values give the same product.
-const multiplier: u32 = 0x9e37_79b1
+// Both are odd, so no two values give the same product.
+const stirrer: u32 = 0x9e37_79b1
+const scrambler: u32 = 0x045d_9f3b
 
-fn stir(value: u32) -> u32 { (value *% multiplier).rotate_left(15) }
+// Multiplying by this undoes multiplying by `scrambler`, modulo 2^32.
+const unscrambler: u32 = 0x119d_e1f3
+
+fn stir(value: u32) -> u32 { (value *% stirrer).rotate_left(15) }
+
+// Changing any bit of the value changes about half of the result's.
+fn scramble(value: u32) -> u32 { spread(spread(spread(value) *% scrambler) *% scrambler) }
+
+fn unscramble(value: u32) -> u32 { spread(spread(spread(value) *% unscrambler) *% unscrambler) }
+
+// A product only carries changes upward, so this carries them down. It's its own inverse.
+fn spread(value: u32) -> u32 { value ^ (value >> 16) }
 
 // The formula in README.md.
 spec fn folded(signature: Signature, header: u32, operand: u32) -> Signature {
-  ((signature ^ header) *% 0x9e37_79b1).rotate_left(15) ^ operand
+  ((signature ^ scrambled(scrambled(header))) *% 0x9e37_79b1).rotate_left(15) ^ scrambled(operand)
+}
+
+spec fn scrambled(x: u32) -> u32 {
+  once = (x ^ (x >> 16)) *% 0x045d_9f3b
+  twice = (once ^ (once >> 16)) *% 0x045d_9f3b
+  twice ^ (twice >> 16)
 }
 
 // The whole word goes into the signature, apart from the correction of a branch that isn't taken.
@@ -138,6 +172,8 @@ pub proof fn folding_takes_the_whole_word(instruction: Instruction, signature: S
     } else {
       folded(signature, header, operand)
     }
+
+  prove header == instruction.header() and operand == instruction.operand
 }
 
 // No bit of an opcode, a register or a target can change without changing the signature.
@@ -153,6 +189,20 @@ pub proof fn every_field_counts(one: Instruction, other: Instruction, signature:
 }
 
 proof fn headers_keep_apart(one: u32, other: u32, operand: u32, signature: Signature) {
+  require one != other
+  claim imprint_of(one, operand).fold(signature) != imprint_of(other, operand).fold(signature)
+
+  scrambling_keeps_apart(one, other)
+  scrambling_keeps_apart(scramble(one), scramble(other))
+  scrambled_headers_keep_apart(
+    scramble(scramble(one)),
+    scramble(scramble(other)),
+    scramble(operand),
+    signature,
+  )
+}
+
+proof fn scrambled_headers_keep_apart(one: u32, other: u32, operand: u32, signature: Signature) {
   require one != other
   claim Imprint { header: one, operand }.fold(signature)
     != Imprint { header: other, operand }.fold(signature)
@@ -184,6 +234,38 @@ proof fn stirring_keeps_apart(x: u32, y: u32) {
   claim if x != y { stir(x) != stir(y) }
 
   // Multiplying by the inverse, modulo 2^32, gives each value back.
-  prove (x *% multiplier) *% 0x0e8b_2f51 == x
-  prove (y *% multiplier) *% 0x0e8b_2f51 == y
+  prove (x *% stirrer) *% 0x0e8b_2f51 == x
+  prove (y *% stirrer) *% 0x0e8b_2f51 == y
+}
+
+proof fn scrambling_keeps_apart(x: u32, y: u32) {
+  claim if x != y { scramble(x) != scramble(y) }
+
+  scrambling_is_undone(x)
+  scrambling_is_undone(y)
+}
+
+proof fn scrambling_is_undone(x: u32) {
+  claim unscramble(scramble(x)) == x
+
+  each_step_is_undone(x)
+  each_step_is_undone(spread(x))
+  each_step_is_undone(spread(x) *% scrambler)
+  each_step_is_undone(spread(spread(x) *% scrambler))
+  each_step_is_undone(spread(spread(x) *% scrambler) *% scrambler)
+}
+
+proof fn unscrambling_is_undone(x: u32) {
+  claim scramble(unscramble(x)) == x
+
+  each_step_is_undone(x)
+  each_step_is_undone(spread(x))
+  each_step_is_undone(spread(x) *% unscrambler)
+  each_step_is_undone(spread(spread(x) *% unscrambler))
+  each_step_is_undone(spread(spread(x) *% unscrambler) *% unscrambler)
+}
+
+proof fn each_step_is_undone(x: u32) {
+  claim spread(spread(x)) == x
+  claim (x *% scrambler) *% unscrambler == x and (x *% unscrambler) *% scrambler == x
 }

@@ -42,11 +42,17 @@ fn Machine.step(edit self) -> State {
 
   is_taken = (code == 0x11 and x == y) or (code == 0x12 and x < y) or code == 0x13
   folded = if code is 0x11 | 0x12 and not is_taken { ~word & 0xffff_ffff_0000_0000 } else { word }
-  product = (@signature ^ u32(folded >> 32)) *% 0x9e37_79b1
-  @signature = ((product <<% 15) | (product >> 17)) ^ u32.wrap(folded)
+  product = (@signature ^ scramble(scramble(u32(folded >> 32)))) *% 0x9e37_79b1
+  @signature = ((product <<% 15) | (product >> 17)) ^ scramble(u32.wrap(folded))
   @executed.push(@pc)
   @pc = if is_taken { Int((word >> 32) & 0xffff) } else { @pc + 1 }
   :running
+}
+
+fn scramble(value: u32) -> u32 {
+  var x = value
+  for _ in 0..2 { x = (x ^ (x / 65_536)) *% 0x045d_9f3b }
+  x ^ (x / 65_536)
 }
 
 fn machine_for(experiment: Experiment) -> Machine {

@@ -40,6 +40,17 @@ test "a detour into another case's action is caught" {
   expect switch([0, 2, 4], 4).inject([jump(1, to: 5), jump(3, to: 13)]) == silently_caught(4)
 }
 
+// The test for 2 is at address 3 and branches to 15, and the last is at 7 and branches to 11. Its
+// code is the one number that makes them fold in alike, found by solving README.md's formula.
+test "two jumps that cancel out are missed, and their wrong output is reported" {
+  experiment = switch([0, 2, 4, 0x9050_a232], 2)
+  detour = [jump(3, to: 7), jump(5, to: 5)]
+  expect experiment.outputs == [102]
+  expect experiment.inject(detour) == Trial { verdict: :missed(:halted), outputs: [999] }
+  expect experiment.inject_each(detour).all(verdict => verdict is :caught(_))
+  expect pairs_that_cancel(experiment).has(detour)
+}
+
 // A wrong signature stays wrong, so the only second jump that can get past a check is one to the
 // address that expects the signature which the core has by then.
 fn pairs_that_cancel(experiment: Experiment) -> List<List<Glitch>> {
