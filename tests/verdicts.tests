@@ -1,0 +1,43 @@
+// What's reported of runs that get past a check, and of runs that end before they reach one.
+
+import arrive { Block, Checks, CycleLimit, Experiment, Glitch, Summary, Trial, assemble }
+
+// README.md's program, which adds up the numbers from 1 to its input.
+fn sum_to(last: u32, checks: Checks) -> Experiment {
+  program = [
+    Block { name: "start", body: [:input(:r1)], exit: :jump("test") },
+    Block { name: "test", exit: :branch(:equal(:r2, :r1), "done", "add") },
+    Block { name: "add", body: [:add_constant(:r2, 1), :add(:r3, :r2)], exit: :jump("test") },
+    Block { name: "done", body: [:output(:r3)], exit: :halt },
+  ]
+
+  Experiment(assemble(program, checks), [last], max_cycles: 1000)
+}
+
+// It assembles to 0 add_constant, 1 add_constant, 2 check, 3 output, 4 input, 5 check and 6 halt.
+fn small(inputs: [u32], max_cycles: CycleLimit = 100) -> Experiment {
+  program = [
+    Block {
+      name: "start",
+      body: [:add_constant(:r1, 1), :add_constant(:r1, 1), :output(:r1), :input(:r2)],
+      exit: :halt,
+    },
+  ]
+
+  Experiment(assemble(program), inputs, max_cycles)
+}
+
+// These cancel out, since they run the second addition twice in place of each one once.
+const pair: List<Glitch> = [Glitch { cycle: 0, fault: :skip }, Glitch { cycle: 1, fault: :jump(1) }]
+
+test "README.md's example misses nothing" {
+  experiment = sum_to(10, :loops)
+  glitches = experiment.every_skip() + experiment.random_jumps(1000, seed: 1)
+  summary = Summary.of(experiment.inject_each(glitches))
+  expect (summary.caught, summary.missed, summary.no_effect) == (879, 0, 90)
+}
+
+test "a later trap doesn't hide that glitches got past a check" {
+  expect small([7]).inject(pair + [Glitch { cycle: 4, fault: :skip }])
+    == Trial { verdict: :missed(:trapped(:wrong_signature)), outputs: [2] }
+}
