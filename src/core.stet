@@ -4,7 +4,7 @@
 must only panic explicitly
 
 import ./image { Image }
-import ./instruction { Address, Instruction, Signature, folding_keeps_apart }
+import ./instruction { Address, Instruction, Opcode, Signature, folding_keeps_apart }
 import ./loops { a_check_gets_nearer, checks_its_loops, cycles_to_check }
 
 pub const memory_words = 256
@@ -54,6 +54,9 @@ pub type Core {
   strays: ProofOnly<Strays> = proof_only(:zero),
   // An entry for each cycle so far, which is also for proofs alone.
   history: ProofOnly<List<Snapshot>> = proof_only([]),
+  // Where the program counter would be if no fault had struck since the last cycle.
+  intended: ProofOnly<Address> = proof_only(0),
+  astray: ProofOnly<Excursion> = proof_only(Excursion { cycles: 0, checks_passed: 0, outputs: 0 }),
 }
   // An undisturbed program never fails a check. Only its own loads and stores can make it trap.
   claim if @strays == :zero { @is_on_course() }
@@ -63,8 +66,35 @@ pub type Core {
   claim @may_be(@state)
   // The core's memory of its last check is true.
   claim if @state == :running { @passed_check == check_passed_last(@image, @history) }
+  // A core that has strayed can't output or halt on the strength of a check from before then.
+  claim 0 <= @astray.outputs and 0 <= @astray.checks_passed <= @astray.cycles
+  claim if @passed_check is some(at) { at + 1 == @intended }
+  claim if @state == :running and @astray.cycles > 0 and @passed_check is not none {
+    @astray.checks_passed > 0
+  }
+  claim if @astray.outputs > 0 or (@has_strayed() and @state == :halted) {
+    @astray.checks_passed > 0
+  }
 
 type Strays = zero | one | several
+
+// What the core has done since faults first changed which instruction came next.
+internal spec data Excursion { cycles: Int, checks_passed: Int, outputs: Int }
+
+internal spec fn Core.excursion(self) -> Excursion { @astray }
+
+// It stays true even if later faults put the core back on course.
+internal spec fn Core.has_strayed(self) -> Bool { @astray.cycles > 0 or @pc != @intended }
+
+// The excursion after one more cycle, which completes this opcode unless it stops the core.
+spec fn Core.excursion_after(self, completed: Opcode?) -> Excursion {
+  if not @has_strayed() { return @astray }
+  Excursion {
+    cycles: @astray.cycles + 1,
+    checks_passed: @astray.checks_passed + Int(completed == :check),
+    outputs: @astray.outputs + Int(completed == :output),
+  }
+}
 
 // The address and the signature that a cycle began with, and the registers that it left.
 data Snapshot { pc: Address, signature: Signature, registers: [u32; 16] }
@@ -153,6 +183,13 @@ pub fn Core.run(edit self, max_cycles: Size) -> List<u32> {
   claim @strays == old @strays
   claim if @strays == :one { result.is_empty() }
   claim @checked_outputs() == (old self).checked_outputs() + result
+
+  // Once the core has strayed, all that it does is part of its excursion.
+  claim @has_strayed() == (old self).has_strayed()
+  claim if @has_strayed() {
+    @astray.cycles == old @astray.cycles + @cycles - old @cycles
+      and @astray.outputs == old @astray.outputs + result.size
+  }
 
   // After one fault, it can't run on for long.
   claim if @is_bound_for_a_trap() and @state == :running {
@@ -250,12 +287,16 @@ spec fn Core.is_at_check(self) -> Bool { @image.code.get(@pc)?.opcode == :check 
 inline fn Core.go_on(edit self, instruction: Instruction) {
   proved require @state == :running and @is_at(instruction) and instruction.opcode.continues
   proved require if instruction.opcode == :check { @signature == instruction.operand }
+  proved require if instruction.opcode == :output { @is_cleared() }
 
   proof folding_keeps_apart(instruction, @image.signatures[@pc], @signature)
+  spec astray = @excursion_after(instruction.opcode)
   @history = proof_only(@history + [@snapshot()])
+  @astray = proof_only(astray)
   @passed_check = if instruction.opcode == :check { @pc } else { none }
   @signature = @image.fold_continuing_at(@pc, @signature)
   @pc += 1
+  @intended = proof_only(@pc)
 }
 
 // This and `stop` return what `step` does, which is no output.
@@ -263,19 +304,25 @@ inline fn Core.jump(edit self, instruction: Instruction) -> u32? {
   proved require @state == :running and @is_at(instruction) and instruction.opcode.jumps
 
   proof folding_keeps_apart(instruction, @image.signatures[@pc], @signature)
+  spec astray = @excursion_after(instruction.opcode)
   @history = proof_only(@history + [@snapshot()])
+  @astray = proof_only(astray)
   @passed_check = none
   @signature = @image.fold_jumping_at(@pc, @signature)
   @pc = instruction.target
+  @intended = proof_only(@pc)
   none
 }
 
 inline fn Core.stop(edit self, state: State) -> u32? {
   proved require if @strays == :zero and state is :trapped(trap) { trap == :outside_memory }
   proved require if @strays == :one { state != :halted }
+  proved require if state == :halted { @is_cleared() }
   proved require state != :running and @may_be(state)
 
+  spec astray = @excursion_after(none)
   @history = proof_only(@history + [@snapshot()])
+  @astray = proof_only(astray)
   @state = state
   none
 }

@@ -81,7 +81,16 @@ pub fn Experiment.random_jumps(self, count: Size, seed: Int) -> List<Glitch> {
 // Makes one run in which all of these glitches strike. They may be in any order, and the latency is
 // counted from the first that has an effect.
 pub fn Experiment.inject(self, glitches: [Glitch]) -> Trial {
-  claim result.outputs == @run_with(glitches).core.checked_outputs()
+  spec ended = @run_with(glitches).core
+  claim result.outputs == ended.checked_outputs()
+  claim (result.verdict is :missed(_)) == (ended.excursion().checks_passed > 0)
+
+  // Nothing that a stray core outputs goes unreported, and nor does a halt that looks normal.
+  claim if ended.excursion().outputs > 0 or (ended.has_strayed() and ended.state == :halted) {
+    result.verdict is :missed(_)
+  }
+
+  claim if glitches.size <= 1 { result.verdict is not :missed(_) }
 
   GlitchedRun { core, outputs, strayed_at } = @run_with(glitches)
   Trial { verdict: strayed_at.map(cycle => judge(core, cycle)) else :no_effect, outputs }
@@ -108,6 +117,8 @@ fn Experiment.run_with(self, glitches: [Glitch]) -> GlitchedRun {
 
 // Gives each glitch a run of its own, and returns their verdicts in the same order.
 pub fn Experiment.inject_each(self, glitches: [Glitch]) -> List<Verdict> {
+  claim result.size == glitches.size and result.all(verdict => verdict is not :missed(_))
+
   var order = List.filled_by(glitches.size, index => index)
   order.sort_by_int(index => glitches[index].cycle)
 
