@@ -1,10 +1,6 @@
 # Notes
 
 ## Open questions
-- **Should a run that's cut short count as a miss?** It does, so all 87 misses in README.md's
-  example come from its input running out, and even `:instructions` has misses. A verdict of its own
-  would keep those apart from glitches that got past a check, but would change `Verdict` and
-  `Summary`.
 - **Should a core that has gone astray trap when its input runs out?** It stops as `:out_of_input`,
   just as a healthy controller does, and only an experiment tells them apart. A check before each
   input would catch most such cases, for one more cycle each.
@@ -31,6 +27,9 @@
 8. A policy adds no checks but those that README.md gives it.
 9. A signature depends on the instructions executed, and not on where they sit. Small constants and
    nearby addresses cancel each other no more often than chance.
+10. A run that outputs anything, or halts normally, after a glitch has had an effect is reported as
+    missed.
+11. A single glitch is never missed.
 
 ## Other rules
 - The assembler chooses the order of the blocks in memory, and leaves out those that can't be reached.
@@ -38,6 +37,5 @@
 - A fault strikes between two instructions and takes no cycle. It does nothing to a core that has stopped.
 - Reading past the last input stops the core, and isn't a trap.
 - Any trap after a glitch counts as catching it, even a bad load or store that the program would have made anyway.
-- A glitch is missed if the input or `max_cycles` runs out before a trap, even if a later check would have caught it.
+- If the input runs out in the last cycle that `max_cycles` allows, it's the input that cut the run short.
 - Glitches in the same cycle strike in the order given, and have no effect if they leave the counter where it was.
-- Latency runs from the first glitch that has an effect, and includes the cycle that traps.

@@ -30,7 +30,8 @@ fn main() {
 
   glitches = experiment.every_skip() + experiment.random_jumps(1000, seed: 1)
   summary = Summary.of(experiment.inject_each(glitches))
-  Console.print("{summary.caught} caught, {summary.missed} missed, {summary.no_effect} no effect")
+  Summary { caught, missed, cut_short, no_effect, .. } = summary
+  Console.print("{caught} caught, {missed} missed, {cut_short} cut short, {no_effect} no effect")
 }
 ```
 
@@ -38,12 +39,20 @@ fn main() {
 [55]
 checks took 12 of 56 cycles
 caught in 2 cycles (wrong signature)
-879 caught, 87 missed, 90 no effect
+879 caught, 0 missed, 87 cut short, 90 no effect
 ```
 
-Those misses jumped back to the `input`, where the core stopped for want of another. A glitch is
-missed whenever its run ends with no trap, even if it's only cut short by the input or `max_cycles`.
-The verdict says how the run ended, and a summary counts all misses together.
+A run gets the first of these verdicts that fits:
+
+- `:no_effect`: no glitch changed which instruction came next.
+- `:missed`: some check passed after the first glitch that had an effect. It says how the run ended,
+  which may be in a later trap.
+- `:caught`: the run trapped. It gives the trap and the latency, which counts the cycles from the
+  first glitch that had an effect, including the one that trapped.
+- `:cut_short`: the input or `max_cycles` ran out first. It says which, and for how many cycles the
+  core had been astray, counted as a latency is. The 87 above went back to the `input`.
+
+Cut short doesn't mean safe: under `:outputs`, a core may stay astray forever.
 
 | Call | What it does |
 |-|-|
@@ -52,18 +61,18 @@ The verdict says how the run ended, and a summary counts all misses together.
 | `Core(image, inputs)` | A processor to drive yourself, with `step()`, `run(max_cycles)` and `disturb(fault)`. |
 | `Experiment(image, inputs, max_cycles)` | Makes an undisturbed run, and keeps its `outputs`, `final_state` and `cost`. |
 | `experiment.inject(glitches)` | Makes one run with all of the glitches, and returns its verdict and outputs. |
-| `experiment.inject_each(glitches)` | Gives each glitch its own run and verdict: `:caught` with its trap and latency, `:missed` or `:no_effect`. |
-| `Summary.of(verdicts)` | Counts verdicts, with the mean and worst latency. |
+| `experiment.inject_each(glitches)` | Gives each glitch its own run and verdict. |
+| `Summary.of(verdicts)` | Counts the four verdicts apart, with the mean and worst latency of those that were caught. |
 
-The demo lists and glitches an overcurrent relay: `stet build demo/main.stet -o tmp/demo && tmp/demo`.
-It ends by comparing the four choices of `checks`, with latencies in cycles:
+The demo lists and glitches an overcurrent relay: `stet build demo/main.stet -o tmp/demo &&
+tmp/demo`. It ends by comparing the four choices of `checks`, with latencies in cycles:
 
 ```text
-checks        of code  of time  caught  missed  no effect  mean latency  worst
-outputs         13.6%     0.3%   10702       0        438         316.0   1142
-loops           17.4%     8.5%   10837       0        406           4.2     12
-blocks          29.6%    21.6%   11100       0        350           2.8      9
-instructions    50.0%    50.0%   11986       0        288           1.4      2
+checks        of code  of time  caught  missed  cut short  no effect  mean latency  worst
+outputs         13.6%     0.3%   10702       0          0        438         316.0   1142
+loops           17.4%     8.5%   10837       0          0        406           4.2     12
+blocks          29.6%    21.6%   11100       0          0        350           2.8      9
+instructions    50.0%    50.0%   11986       0          0        288           1.4      2
 ```
 
 There's always a check before each output and halt, and wherever a block has `:check`. `:outputs`
@@ -91,10 +100,10 @@ Only the program counter is protected. Glitches in data, such as one that makes 
 out wrong, are neither modeled nor caught.
 
 Two faults can cancel out, so that the checks pass and a wrong value may be output. Scrambling keeps
-small constants and nearby addresses from doing that more often than chance, which is about 1 in 2^32
-for a pair of faults. But no formula rules out every cancellation, and constants can be chosen to
-make one. A signature also depends on the instructions executed and not on where they sit, so running
-the very same instructions from other addresses passes.
+small constants and nearby addresses from doing that more often than chance, which is about 1 in
+2^32 for a pair of faults. But no formula rules out every cancellation, and constants can be chosen
+to make one. A signature also depends on the instructions executed and not on where they sit, so
+running the very same instructions from other addresses passes.
 
 ## What's proved
 
@@ -110,14 +119,19 @@ These hold for every program that assembles, on any inputs. The rules about whol
 - Nothing more is output, the core never halts normally, and any check that it reaches traps.
 - With any policy but `:outputs`, it traps within the program's length plus two cycles, unless the
   input runs out first. That an experiment reports this latency is only tested.
+- It's never reported as missed, by `inject` or by `inject_each`.
 
-Both rely on every address having its own signature. That's checked on every assembly, which starts
+These rely on every address having its own signature. That's checked on every assembly, which starts
 again from another seed if two are the same.
 
 **With any number of faults**
 - `step`, `run` and `inject` return just the values of those outputs that ran straight after a
   passed check at the address before them. Those values may be wrong, if the faults cancel out.
-  That `inject` makes its glitches strike at the right cycles is only tested.
+- `inject` reports no effect just when no glitch changed which instruction came next, and a miss
+  just when a check passed after one did. So a run that outputs anything after that, or halts
+  normally, is reported as missed.
+
+That `inject` makes its glitches strike at the right cycles is only tested.
 
 **Of the code and the reports**
 - With any policy but `:outputs`, no legal route goes backward without a check, so every loop has
@@ -136,19 +150,21 @@ The random programs have up to 100 blocks. Single cases fill the memory, or run 
 
 - That a valid program assembles, and that the others are refused.
 - That the assembled code computes what its blocks say, against a plain interpreter of the blocks.
-- Verdicts, latencies and costs, against a plain processor that reads encoded words, and that the
-  outputs before a glitch are those of the undisturbed run.
+- The rest of each verdict, with its latency or cycles astray, and the costs, against a plain
+  processor that reads encoded words. Also that the outputs before a glitch are those of the
+  undisturbed run.
 - Exactly where each policy puts its checks, against a plain layout, and that only joins get
   corrections.
 - That `:instructions` catches a stray jump within two cycles, unless the input or `max_cycles` runs
   out first.
-- That ordinary instructions cancel no more often than chance, and that no pair of jumps gets a wrong
-  output from 30 switches of 2 to 16 cases.
+- That ordinary instructions cancel no more often than chance, and that no pair of jumps gets a
+  wrong output from 30 switches of 2 to 16 cases.
 - The ready-made glitches, the mean latency, the shares of the cost, listings and messages.
 
 ## Speed
 
 bench/main.stet, built like the demo, runs 200 to 300 million instructions a second on one core,
 judges 3 to 4 million glitches of the relay a second, and assembles a full memory in about 10 ms. A
-glitch costs as many cycles as it stays uncaught, so one that's missed may take all of `max_cycles`.
-A program whose constants are crafted to make signatures repeat can take minutes to assemble.
+glitch costs as many cycles as it stays uncaught, so one that's cut short may take all of
+`max_cycles`. A program whose constants are crafted to make signatures repeat can take minutes to
+assemble.

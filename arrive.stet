@@ -36,10 +36,12 @@ pub type Trap = core.Trap
 
 // Injecting glitches.
 pub type Cost = report.Cost
+pub type Cutoff = experiment.Cutoff
 pub type CycleLimit = experiment.CycleLimit
 pub type Detection = experiment.Detection
 pub type Experiment = experiment.Experiment
 pub type Glitch = experiment.Glitch
+pub type Limit = experiment.Limit
 pub type Summary = report.Summary
 pub type Trial = experiment.Trial
 pub type Verdict = experiment.Verdict

@@ -32,6 +32,7 @@ fn comparison_row(checks: Checks) -> List<Text> {
     percent(experiment.cost.time_share()),
     "{summary.caught}",
     "{summary.missed}",
+    "{summary.cut_short}",
     "{summary.no_effect}",
     summary.mean_latency()?.to_fixed(1) else "-",
     summary.worst_latency.map(cycles => "{cycles}") else "-",
@@ -46,9 +47,12 @@ fn main() {
   show_false_trips(experiment)
 
   var rows: List<List<Text>> = [
-    ["checks", "of code", "of time", "caught", "missed", "no effect", "mean latency", "worst"],
+    [
+      "checks", "of code", "of time", "caught", "missed", "cut short", "no effect", "mean latency",
+      "worst",
+    ],
   ]
   for checks in Checks.all { rows.push(comparison_row(checks)) }
-  alignments = [unicode.Align.left] + List.filled(7, unicode.Align.right)
+  alignments = [unicode.Align.left] + List.filled(8, unicode.Align.right)
   Console.print("\n{unicode.format_table(rows, alignments).trim_end()}")
 }

@@ -26,9 +26,9 @@ test "the listing shows where the relay's routes join" {
 
 test "the policies compare as README.md shows" {
   expect Checks.all.map(checks => comparison_row(checks).join(" ")) == [
-    "outputs 13.6% 0.3% 10702 0 438 316.0 1142",
-    "loops 17.4% 8.5% 10837 0 406 4.2 12",
-    "blocks 29.6% 21.6% 11100 0 350 2.8 9",
-    "instructions 50.0% 50.0% 11986 0 288 1.4 2",
+    "outputs 13.6% 0.3% 10702 0 0 438 316.0 1142",
+    "loops 17.4% 8.5% 10837 0 0 406 4.2 12",
+    "blocks 29.6% 21.6% 11100 0 0 350 2.8 9",
+    "instructions 50.0% 50.0% 11986 0 0 288 1.4 2",
   ]
 }

@@ -47,6 +47,7 @@ pub type Core {
   pub readonly passed_check: Address? = none,
   pub readonly cycles: Int = 0,
   pub readonly check_cycles: Int = 0,
+  pub readonly checks_passed: Int = 0,
   pub readonly registers: [u32; 16] = [0; 16],
   pub readonly memory: [u32; memory_words] = [0; memory_words],
   // How many faults have moved the program counter. Only proofs can read it, so the core can't use
@@ -66,8 +67,13 @@ pub type Core {
   claim @may_be(@state)
   // The core's memory of its last check is true.
   claim if @state == :running { @passed_check == check_passed_last(@image, @history) }
-  // A core that has strayed can't output or halt on the strength of a check from before then.
+  // An excursion includes the cycle that stopped the core.
   claim 0 <= @astray.outputs and 0 <= @astray.checks_passed <= @astray.cycles
+  claim if @state != :running and @has_strayed() { @astray.cycles > 0 }
+  // It takes a fault to stray, and more than one to pass a check after that.
+  claim if @strays == :zero { not @has_strayed() }
+  claim if @strays != :several { @astray.checks_passed == 0 }
+  // A core that has strayed can't output or halt on the strength of a check from before then.
   claim if @passed_check is some(at) { at + 1 == @intended }
   claim if @state == :running and @astray.cycles > 0 and @passed_check is not none {
     @astray.checks_passed > 0
@@ -82,6 +88,9 @@ type Strays = zero | one | several
 internal spec data Excursion { cycles: Int, checks_passed: Int, outputs: Int }
 
 internal spec fn Core.excursion(self) -> Excursion { @astray }
+
+// Several faults count as two.
+internal spec fn Core.fault_count(self) -> Int { Int(@strays) }
 
 // It stays true even if later faults put the core back on course.
 internal spec fn Core.has_strayed(self) -> Bool { @astray.cycles > 0 or @pc != @intended }
@@ -188,6 +197,7 @@ pub fn Core.run(edit self, max_cycles: Size) -> List<u32> {
   claim @has_strayed() == (old self).has_strayed()
   claim if @has_strayed() {
     @astray.cycles == old @astray.cycles + @cycles - old @cycles
+      and @astray.checks_passed == old @astray.checks_passed + @checks_passed - old @checks_passed
       and @astray.outputs == old @astray.outputs + result.size
   }
 
@@ -267,6 +277,7 @@ pub inline fn Core.step(edit self) -> u32? {
     :check => {
       @check_cycles += 1
       if @signature != instruction.operand { return @stop(:trapped(:wrong_signature)) }
+      @checks_passed += 1
     }
     :branch_equal => if left == right { return @jump(instruction) }
     :branch_less => if left < right { return @jump(instruction) }

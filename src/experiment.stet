@@ -11,22 +11,38 @@ pub data Glitch { cycle: Size, fault: Fault }
 // The latency counts the cycles after the glitch, including the one that trapped.
 pub data Detection { trap: Trap, latency: Int }
 
+// What ran out.
+pub type Limit = input | max_cycles
+
+// The cycles are counted as a latency is, so they include one that found no input.
+pub data Cutoff { limit: Limit, cycles_astray: Int }
+
+// A run gets the first of these that fits.
 pub type Verdict =
   // The glitch came after the run had ended, or sent the core where it was going anyway.
   | no_effect
-  | caught(Detection)
-  // The core went astray, and hadn't trapped when the run ended in this state.
+  // A check passed after the core went astray. The run ended in this state, which may be a trap.
   | missed(State)
+  | caught(Detection)
+  // The core was still astray when the run ended, and might never have been caught.
+  | cut_short(Cutoff)
 
 Verdict is Shown {
   fn text(self) -> Text {
     match self {
       :no_effect => "no effect"
-      :caught(found) => "caught in {found.latency.with_noun("cycle", "cycles")} ({found.trap})"
+      :missed(:trapped(trap)) => "missed (trapped later: {trap})"
       :missed(state) => "missed ({state})"
+      :caught(found) => "caught in {cycles_text(found.latency)} ({found.trap})"
+      :cut_short(cutoff) => {
+        limit = if cutoff.limit == :input { "the input" } else { "max_cycles" }
+        "cut short by {limit} after {cycles_text(cutoff.cycles_astray)}"
+      }
     }
   }
 }
+
+fn cycles_text(count: Int) -> Text { count.with_noun("cycle", "cycles") }
 
 pub data Trial { verdict: Verdict, outputs: List<u32> }
 
@@ -78,11 +94,12 @@ pub fn Experiment.random_jumps(self, count: Size, seed: Int) -> List<Glitch> {
   })
 }
 
-// Makes one run in which all of these glitches strike. They may be in any order, and the latency is
-// counted from the first that has an effect.
+// Makes one run in which all of these glitches strike. They may be in any order, and the run is
+// judged from the first that has an effect.
 pub fn Experiment.inject(self, glitches: [Glitch]) -> Trial {
   spec ended = @run_with(glitches).core
   claim result.outputs == ended.checked_outputs()
+  claim (result.verdict == :no_effect) == not ended.has_strayed()
   claim (result.verdict is :missed(_)) == (ended.excursion().checks_passed > 0)
 
   // Nothing that a stray core outputs goes unreported, and nor does a halt that looks normal.
@@ -93,26 +110,66 @@ pub fn Experiment.inject(self, glitches: [Glitch]) -> Trial {
   claim if glitches.size <= 1 { result.verdict is not :missed(_) }
 
   GlitchedRun { core, outputs, strayed_at } = @run_with(glitches)
-  Trial { verdict: strayed_at.map(cycle => judge(core, cycle)) else :no_effect, outputs }
+  Trial { verdict: strayed_at.map(progress => judge(core, progress)) else :no_effect, outputs }
 }
 
-// The core as the run left it, and the cycle of the first glitch that had an effect.
-data GlitchedRun { core: Core, outputs: List<u32>, strayed_at: Int? }
+// How far a run had got at some point.
+data Progress { cycles: Int, checks_passed: Int }
+
+fn progress_of(core: Core) -> Progress {
+  Progress { cycles: core.cycles, checks_passed: core.checks_passed }
+}
+
+// The core as the run left it, and how far it had got at the first glitch that had an effect.
+data GlitchedRun { core: Core, outputs: List<u32>, strayed_at: Progress? }
 
 fn Experiment.run_with(self, glitches: [Glitch]) -> GlitchedRun {
   claim result.core.image == @image and result.outputs == result.core.checked_outputs()
+  claim is_where_it_strayed(result.strayed_at, result.core)
+  claim if glitches.size <= 1 { result.core.excursion().checks_passed == 0 }
 
-  var core = Core(@image, @inputs), outputs = List<u32>(), strayed_at: Int? = none
+  var core = Core(@image, @inputs), outputs = List<u32>(), strayed_at: Progress? = none
   due = glitches.filter(glitch => glitch.cycle < @max_cycles).sorted_by(glitch => glitch.cycle)
-  for together in due.chunks_by(glitch => glitch.cycle) {
+  groups = due.chunks_by(glitch => glitch.cycle)
+  proof groups_come_in_order(due)
+  for at, together in groups {
+    invariant is_where_it_strayed(strayed_at, core)
+    invariant if at > 0 and core.state == :running { core.cycles == groups[at - 1][0].cycle }
+    invariant if at == 0 { core.fault_count() == 0 and strayed_at is none }
+    invariant if glitches.size <= 1 { core.fault_count() <= 1 }
+
     outputs += core.run(together[0].cycle - core.cycles)
+    prove if strayed_at is not none { core.excursion().cycles > 0 }
     intended = core.pc
-    for glitch in together { core.disturb(glitch.fault) }
-    if core.pc != intended and strayed_at is none { strayed_at = core.cycles }
+    for struck, glitch in together {
+      invariant if at == 0 { core.fault_count() <= struck }
+
+      core.disturb(glitch.fault)
+    }
+
+    if core.pc != intended and strayed_at is none { strayed_at = progress_of(core) }
   }
 
   outputs += core.run(@max_cycles - core.cycles)
   GlitchedRun { core, outputs, strayed_at }
+}
+
+spec fn is_where_it_strayed(strayed_at: Progress?, core: Core) -> Bool {
+  progress = strayed_at else return not core.has_strayed()
+  core.has_strayed()
+    and core.excursion().cycles == core.cycles - progress.cycles
+    and core.excursion().checks_passed == core.checks_passed - progress.checks_passed
+}
+
+// So a running core executes something between one group of glitches and the next.
+proof fn groups_come_in_order(due: [Glitch]) {
+  require every at in 1..due.size { due[at - 1].cycle <= due[at].cycle }
+
+  spec groups = due.chunks_by(glitch => glitch.cycle)
+  claim if due.size > 0 { groups[0][0] == due[0] }
+  claim every at in 1..groups.size { groups[at - 1][0].cycle < groups[at][0].cycle }
+
+  if due.size > 0 { groups_come_in_order(due[groups[0].size..]) }
 }
 
 // Gives each glitch a run of its own, and returns their verdicts in the same order.
@@ -134,13 +191,20 @@ pub fn Experiment.inject_each(self, glitches: [Glitch]) -> List<Verdict> {
     core.disturb(glitch.fault)
     if core.pc == undisturbed.pc { continue }
     _ = core.run(@max_cycles - glitch.cycle)
-    verdicts[index] = judge(core, glitch.cycle)
+    verdicts[index] = judge(core, progress_of(undisturbed))
   }
 
   verdicts
 }
 
-fn judge(core: Core, strayed_at: Int) -> Verdict {
-  :trapped(trap) = core.state else return :missed(core.state)
-  :caught(Detection { trap, latency: core.cycles - strayed_at })
+fn judge(core: Core, strayed_at: Progress) -> Verdict {
+  if core.checks_passed > strayed_at.checks_passed { return :missed(core.state) }
+
+  cycles_astray = core.cycles - strayed_at.cycles
+  match core.state {
+    :halted => :missed(:halted)  // It can only have halted by passing a check.
+    :trapped(trap) => :caught(Detection { trap, latency: cycles_astray })
+    :out_of_input => :cut_short(Cutoff { limit: :input, cycles_astray })
+    :running => :cut_short(Cutoff { limit: :max_cycles, cycles_astray })
+  }
 }

@@ -22,6 +22,10 @@ fn skip_at(cycle: Size) -> Glitch { Glitch { cycle, fault: :skip } }
 
 fn caught(trap: Trap, latency: Int) -> Verdict { :caught(Detection { trap, latency }) }
 
+fn cut_short(limit: Limit, cycles_astray: Int) -> Verdict {
+  :cut_short(Cutoff { limit, cycles_astray })
+}
+
 test "a run with no glitches is the undisturbed one" {
   experiment = count_to_three(:outputs)
   expect experiment.outputs == [3] and experiment.final_state == :halted
@@ -43,14 +47,14 @@ test "verdicts come in the order of their glitches" {
     caught(:unchecked, 1),
     caught(:wrong_signature, 11),
     :no_effect,
-    :missed(:out_of_input),
+    cut_short(:input, 1),
     :no_effect,
     :no_effect,
   ]
 }
 
 test "a loop that overshoots its end is only caught if it has a check" {
-  expect count_to_three(:outputs).inject([skip_at(0)]).verdict == :missed(:running)
+  expect count_to_three(:outputs).inject([skip_at(0)]).verdict == cut_short(:max_cycles, 100)
   expect count_to_three(:loops).inject([skip_at(0)]).verdict == caught(:wrong_signature, 2)
 }
 
@@ -141,6 +145,9 @@ test "a verdict's text says how the run ended" {
   expect "{Verdict.no_effect}" == "no effect"
   expect "{Verdict.missed(:running)}" == "missed (running)"
   expect "{Verdict.missed(:out_of_input)}" == "missed (out_of_input)"
+  expect "{Verdict.missed(:trapped(:wrong_signature))}" == "missed (trapped later: wrong signature)"
+  expect "{cut_short(:input, 1)}" == "cut short by the input after 1 cycle"
+  expect "{cut_short(:max_cycles, 999)}" == "cut short by max_cycles after 999 cycles"
   expect "{caught(:wrong_signature, 12)}" == "caught in 12 cycles (wrong signature)"
   expect "{caught(:unchecked, 1)}" == "caught in 1 cycle (output or halt without its check)"
   expect "{caught(:outside_program, 1)}" == "caught in 1 cycle (outside the program)"

@@ -22,6 +22,7 @@ pub fn Cost.time_share(self) -> F64 { F64(@check_cycles) / F64(@cycles) }
 pub data Summary {
   caught: Int = 0,
   missed: Int = 0,
+  cut_short: Int = 0,
   no_effect: Int = 0,
   total_latency: Int = 0,
   worst_latency: Int? = none,
@@ -30,7 +31,8 @@ pub data Summary {
 pub fn Summary.of(verdicts: [Verdict]) -> Summary {
   claim result.caught == verdicts.count(verdict => verdict is :caught(_))
   claim result.missed == verdicts.count(verdict => verdict is :missed(_))
-  claim result.caught + result.missed + result.no_effect == verdicts.size
+  claim result.cut_short == verdicts.count(verdict => verdict is :cut_short(_))
+  claim result.caught + result.missed + result.cut_short + result.no_effect == verdicts.size
   claim result.total_latency == verdicts.sum(verdict => latency_of(verdict) else 0)
 
   // The worst latency is one that occurred, and none was longer.
@@ -45,6 +47,7 @@ pub fn Summary.of(verdicts: [Verdict]) -> Summary {
     match verdict {
       :no_effect => summary.no_effect += 1
       :missed(_) => summary.missed += 1
+      :cut_short(_) => summary.cut_short += 1
       :caught(detection) => {
         summary.caught += 1
         summary.total_latency += detection.latency

@@ -1,15 +1,24 @@
-import ./experiment { Detection }
+import ./experiment { Cutoff, Detection }
 
 test "only the glitches that were caught have a latency" {
   summary = Summary.of([
     :caught(Detection { trap: :wrong_signature, latency: 4 }),
     :missed(:running),
     :no_effect,
+    :cut_short(Cutoff { limit: :input, cycles_astray: 50 }),
+    :cut_short(Cutoff { limit: :max_cycles, cycles_astray: 60 }),
     :caught(Detection { trap: :unchecked, latency: 1 }),
   ])
 
-  expect summary
-    == Summary { caught: 2, missed: 1, no_effect: 1, total_latency: 5, worst_latency: 4 }
+  expect summary == Summary {
+    caught: 2,
+    missed: 1,
+    cut_short: 2,
+    no_effect: 1,
+    total_latency: 5,
+    worst_latency: 4,
+  }
+
   expect summary.mean_latency() == 2.5
 }
 
@@ -24,7 +33,7 @@ test "the worst latency is the longest, wherever it comes" {
 }
 
 test "there's no latency if nothing was caught" {
-  summary = Summary.of([:missed(:running)])
+  summary = Summary.of([:missed(:running), :missed(:trapped(:wrong_signature))])
   expect summary.mean_latency() is none and summary.worst_latency is none
 }
 

@@ -1,6 +1,6 @@
 import arrive {
-  Checks, Core, Cost, Detection, Experiment, Fault, Glitch, Instruction, State, Trial, Verdict,
-  assemble,
+  Checks, Core, Cost, Cutoff, Detection, Experiment, Fault, Glitch, Instruction, State, Trial,
+  Verdict, assemble,
 }
 import random
 import ./programs { Shape, sample }
@@ -65,6 +65,7 @@ fn machine_for(experiment: Experiment) -> Machine {
 
 fn plain_trial(experiment: Experiment, glitches: [Glitch]) -> Trial {
   var machine = machine_for(experiment), state = State.running, latency: Int? = none
+  var has_got_past = false
   for cycle in 0..max_cycles {
     intended = machine.pc
     for glitch in glitches.filter(glitch => glitch.cycle == cycle) {
@@ -76,14 +77,19 @@ fn plain_trial(experiment: Experiment, glitches: [Glitch]) -> Trial {
     }
 
     if latency is not none or machine.pc != intended { latency = (latency else 0) + 1 }
+    is_check = machine.words.get(machine.pc) is some(word) and word >> 56 == 0x10
     state = machine.step()
     if state != :running { break }
+    if is_check and latency is not none { has_got_past = true }
   }
 
   cycles = latency else return Trial { verdict: :no_effect, outputs: machine.outputs }
   verdict: Verdict = match state {
+    _ if has_got_past => :missed(state)
     :trapped(trap) => :caught(Detection { trap, latency: cycles })
-    else => :missed(state)
+    :out_of_input => :cut_short(Cutoff { limit: :input, cycles_astray: cycles })
+    :running => :cut_short(Cutoff { limit: :max_cycles, cycles_astray: cycles })
+    :halted => panic("a halt follows a passed check")
   }
 
   Trial { verdict, outputs: machine.outputs }
@@ -134,6 +140,26 @@ test "so does a burst of them in one run" (seed: u64, checks: Checks, count: u8)
   experiment = any_experiment(seed, checks)
   glitches = any_glitches(seed, experiment, count % 8)
   expect experiment.inject(glitches) == plain_trial(experiment, glitches)
+}
+
+// Few bursts cancel out by luck, so these run an instruction's twin in its place and jump back.
+test "so does a burst that gets past a check" (seed: u64, checks: Checks, count: u8) {
+  experiment = any_experiment(seed, checks)
+  code = experiment.image.code
+  var core = Core(experiment.image, experiment.inputs)
+  while core.state == :running and core.cycles < 40 {
+    if code.find_last_where(other => other == code[core.pc]) is some(twin) and twin != core.pc {
+      detour = [
+        Glitch { cycle: core.cycles, fault: :jump(u16(twin)) },
+        Glitch { cycle: core.cycles + 1, fault: :jump(core.pc + 1) },
+      ]
+
+      glitches = detour + any_glitches(seed, experiment, count % 3)
+      expect experiment.inject(glitches) == plain_trial(experiment, glitches)
+    }
+
+    _ = core.step()
+  }
 }
 
 test "one glitch never leads to a wrong output" (seed: u64, checks: Checks) {

@@ -1,6 +1,8 @@
 // What's reported of runs that get past a check, and of runs that end before they reach one.
 
-import arrive { Block, Checks, CycleLimit, Experiment, Glitch, Summary, Trial, assemble }
+import arrive {
+  Block, Checks, Cutoff, CycleLimit, Detection, Experiment, Glitch, Summary, Trial, assemble,
+}
 
 // README.md's program, which adds up the numbers from 1 to its input.
 fn sum_to(last: u32, checks: Checks) -> Experiment {
@@ -34,10 +36,41 @@ test "README.md's example misses nothing" {
   experiment = sum_to(10, :loops)
   glitches = experiment.every_skip() + experiment.random_jumps(1000, seed: 1)
   summary = Summary.of(experiment.inject_each(glitches))
-  expect (summary.caught, summary.missed, summary.no_effect) == (879, 0, 90)
+  expect (summary.caught, summary.missed, summary.cut_short, summary.no_effect) == (879, 0, 87, 90)
+  expect experiment.inject([Glitch { cycle: 5, fault: :jump(0) }]).verdict
+    == :cut_short(Cutoff { limit: :input, cycles_astray: 1 })
+}
+
+test "a core that loops astray is cut short, and has no latency" {
+  verdicts = sum_to(0, :outputs).inject_each([Glitch { cycle: 1, fault: :jump(2) }])
+  expect verdicts == [:cut_short(Cutoff { limit: :max_cycles, cycles_astray: 999 })]
+  expect Summary.of(verdicts) == Summary { cut_short: 1, worst_latency: none }
+}
+
+test "glitches that get past a check are missed, however the run ends" {
+  expect small([7]).inject(pair) == Trial { verdict: :missed(:halted), outputs: [2] }
+  expect small([]).inject(pair) == Trial { verdict: :missed(:out_of_input), outputs: [2] }
 }
 
 test "a later trap doesn't hide that glitches got past a check" {
   expect small([7]).inject(pair + [Glitch { cycle: 4, fault: :skip }])
     == Trial { verdict: :missed(:trapped(:wrong_signature)), outputs: [2] }
+}
+
+test "a check counts in the very last cycle, and not before it has run" {
+  expect small([7], max_cycles: 2).inject(pair).verdict
+    == :cut_short(Cutoff { limit: :max_cycles, cycles_astray: 2 })
+  expect small([7], max_cycles: 3).inject(pair) == Trial { verdict: :missed(:running), outputs: [] }
+  expect small([7], max_cycles: 2).inject(pair[..1]).verdict
+    == :caught(Detection { trap: :wrong_signature, latency: 2 })
+}
+
+test "a check that passed just before the glitch doesn't make it a miss" {
+  expect small([]).inject([Glitch { cycle: 3, fault: :skip }])
+    == Trial { verdict: :cut_short(Cutoff { limit: :input, cycles_astray: 1 }), outputs: [] }
+}
+
+test "an input that runs out in the very last cycle is what cuts the run short" {
+  expect small([], max_cycles: 1).inject([Glitch { cycle: 0, fault: :jump(4) }]).verdict
+    == :cut_short(Cutoff { limit: :input, cycles_astray: 1 })
 }
