@@ -48,7 +48,8 @@ A run gets the first of these verdicts that fits:
 - `:missed`: some check passed after the first glitch that had an effect. It says how the run ended,
   which may be in a later trap.
 - `:caught`: the run trapped. It gives the trap and the latency, which counts the cycles from the
-  first glitch that had an effect, including the one that trapped.
+  first glitch that had an effect, including the one that trapped. A program's own bad load or store
+  counts as a trap like any other, even if it would have happened with no glitch.
 - `:cut_short`: the input or `max_cycles` ran out first. It says which, and for how many cycles the
   core had been astray, counted as a latency is. The 87 above went back to the `input`.
 

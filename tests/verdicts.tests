@@ -65,6 +65,14 @@ test "a check counts in the very last cycle, and not before it has run" {
     == :caught(Detection { trap: :wrong_signature, latency: 2 })
 }
 
+test "a program's own bad load catches a glitch like any other trap" {
+  program = [Block { name: "start", body: [:set(:r1, 1), :load(:r2, :r0, 256)], exit: :halt }]
+  experiment = Experiment(assemble(program), [], max_cycles: 100)
+  expect experiment.final_state == :trapped(:outside_memory)
+  expect experiment.inject([Glitch { cycle: 0, fault: :skip }]).verdict
+    == :caught(Detection { trap: :outside_memory, latency: 1 })
+}
+
 test "a check that passed just before the glitch doesn't make it a miss" {
   expect small([]).inject([Glitch { cycle: 3, fault: :skip }])
     == Trial { verdict: :cut_short(Cutoff { limit: :input, cycles_astray: 1 }), outputs: [] }
