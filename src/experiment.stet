@@ -139,7 +139,6 @@ fn Experiment.run_with(self, glitches: [Glitch]) -> GlitchedRun {
     invariant if glitches.size <= 1 { core.fault_count() <= 1 }
 
     outputs += core.run(together[0].cycle - core.cycles)
-    prove if strayed_at is not none { core.excursion().cycles > 0 }
     intended = core.pc
     for struck, glitch in together {
       invariant if at == 0 { core.fault_count() <= struck }

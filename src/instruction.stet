@@ -192,6 +192,7 @@ proof fn headers_keep_apart(one: u32, other: u32, operand: u32, signature: Signa
   require one != other
   claim imprint_of(one, operand).fold(signature) != imprint_of(other, operand).fold(signature)
 
+  // They stay apart through both scramblings, and then through the fold.
   scrambling_keeps_apart(one, other)
   scrambling_keeps_apart(scramble(one), scramble(other))
   scrambled_headers_keep_apart(
@@ -241,6 +242,7 @@ proof fn stirring_keeps_apart(x: u32, y: u32) {
 proof fn scrambling_keeps_apart(x: u32, y: u32) {
   claim if x != y { scramble(x) != scramble(y) }
 
+  // Unscrambling gives each value back.
   scrambling_is_undone(x)
   scrambling_is_undone(y)
 }
@@ -248,6 +250,7 @@ proof fn scrambling_keeps_apart(x: u32, y: u32) {
 proof fn scrambling_is_undone(x: u32) {
   claim unscramble(scramble(x)) == x
 
+  // These are the values that go into its five steps, which are undone from the last to the first.
   each_step_is_undone(x)
   each_step_is_undone(spread(x))
   each_step_is_undone(spread(x) *% scrambler)
@@ -258,6 +261,7 @@ proof fn scrambling_is_undone(x: u32) {
 proof fn unscrambling_is_undone(x: u32) {
   claim scramble(unscramble(x)) == x
 
+  // The same five steps, with the multipliers swapped.
   each_step_is_undone(x)
   each_step_is_undone(spread(x))
   each_step_is_undone(spread(x) *% unscrambler)
