@@ -65,8 +65,8 @@ Cut short doesn't mean safe: under `:outputs`, a core may stay astray forever.
 | `experiment.inject_each(glitches)` | Gives each glitch its own run and verdict. |
 | `Summary.of(verdicts)` | Counts the four verdicts apart, with the mean and worst latency of those that were caught. |
 
-The demo lists and glitches an overcurrent relay: `stet build demo/main.stet -o tmp/demo &&
-tmp/demo`. It ends by comparing the four choices of `checks`, with latencies in cycles:
+The demo lists and glitches an overcurrent relay: `stet build demo/main.stet -o tmp/demo && tmp/demo`.
+It ends by comparing the four choices of `checks`, with latencies in cycles:
 
 ```text
 checks        of code  of time  caught  missed  cut short  no effect  mean latency  worst
