@@ -10,12 +10,17 @@
 6. What's reported of a glitch, and of the checks' cost, is what a run of the core really gives.
 7. With any policy but `:outputs`, every loop has a check, so a core that has gone astray can't run
    on for long.
-8. A policy adds no checks but those that README.md gives it.
+8. A policy adds no checks but those that README.md gives it. A deadline's come on top of those.
 9. A signature depends on the instructions executed, and not on where they sit. Small constants and
    nearby addresses cancel each other no more often than chance.
 10. A run that outputs anything, or halts normally, after a glitch has had an effect is reported as
     missed.
 11. A single glitch is never missed.
+12. No single glitch stays astray for longer than the image's latency bound.
+13. With a deadline, under any policy and on any inputs, a single glitch that has an effect traps
+    within that many cycles, unless the input or `max_cycles` runs out first.
+14. A deadline only adds checks, and none that's needless: without any one of them, it would be
+    missed. A program with no branch and no loop gets the fewest that will do.
 
 ## Other rules
 - The assembler chooses the order of the blocks in memory, and leaves out those that can't be reached.
@@ -25,3 +30,6 @@
 - If the input runs out in the last cycle that `max_cycles` allows, it's the input that cut the run short.
 - Glitches in the same cycle strike in the order given, and have no effect if they leave the counter where it was.
 - Programs from strangers aren't assembled, so it's accepted that crafted constants can make assembly slow.
+- A deadline below 2 is refused before anything else about the program is looked at.
+- The size in a refusal as too large includes the deadline's checks, even if the program wouldn't fit without them. It counts those that the assembler chose, so with branches or loops a better choice by hand might fit.
+- A check that a deadline adds at the start of a block is on every route into that block.
