@@ -8,6 +8,7 @@ import ./src/core
 import ./src/experiment
 import ./src/image
 import ./src/instruction
+import ./src/latency
 import ./src/layout
 import ./src/loops
 import ./src/report
@@ -27,6 +28,10 @@ pub type Instruction = instruction.Instruction
 pub type Opcode = instruction.Opcode
 pub type ProgramError = blocks.ProgramError
 pub type Signature = instruction.Signature
+
+// How long a glitch could go uncaught in it.
+pub type Bound = latency.Bound
+pub type LatencyBound = latency.LatencyBound
 
 // Running it.
 pub type Core = core.Core

@@ -2,6 +2,7 @@
 // checks and corrections to match.
 
 import ./instruction { Address, Imprint, Instruction, Signature, max_instructions }
+import ./latency { LatencyBound, bound_of }
 
 // A signed program, ready to run. `signatures[at]` is expected just before `code[at]` executes.
 pub type Image {
@@ -187,6 +188,10 @@ pub fn Image.check_count(self) -> Size { @code.count(instruction => instruction.
 pub fn Image.correction_count(self) -> Size {
   @code.count(instruction => instruction.opcode.jumps and instruction.operand != 0)
 }
+
+// The most cycles that a core could run after a single glitch, wherever it lands and whichever way
+// the branches go. Of equally slow routes, it gives the one that's lower where they first differ.
+pub fn Image.latency_bound(self) -> LatencyBound { bound_of(@code) }
 
 // A line for each instruction: its address, the signature that's expected there, and its text.
 pub fn Image.listing(self) -> Text {

@@ -1,4 +1,5 @@
-import arrive { Block, Detection, Experiment, Glitch, Operation, assemble }
+import arrive { Block, Bound, Detection, Experiment, Glitch, Operation, assemble }
+import ./programs { adds, then_halt }
 
 test "a chain of blocks that fills the memory runs to its last address" {
   set_time_limit(120s)
@@ -49,4 +50,17 @@ test "a memory that's full of checks can be signed" {
   program = [Block { name: "start", body: List.filled(65_535, Operation.check), exit: :halt }]
   experiment = Experiment(assemble(program), [], max_cycles: 200_000)
   expect experiment.final_state == :halted and experiment.cost.check_cycles == 65_535
+}
+
+test "a straight line that fills the memory is bounded by its whole length" {
+  set_time_limit(120s)
+  expect assemble(then_halt(adds(65_534))).latency_bound()
+    == :bounded(Bound { cycles: 65_535, route: List.filled_by(65_535, at => u16(at)) })
+}
+
+test "a ring that fills the memory has a bound just when it has a check" {
+  set_time_limit(120s)
+  expect assemble(ring(65_535), :outputs).latency_bound() == :unbounded(0)
+  expect assemble(ring(65_534), :loops).latency_bound()
+    == :bounded(Bound { cycles: 65_536, route: List.filled_by(65_536, at => u16.wrap(at - 1)) })
 }

@@ -1,8 +1,22 @@
-// Random programs, with tangled loops, empty blocks, blocks that can't be reached and branches
-// whose arms are the same.
+// Programs that several tests use. The random ones have tangled loops, empty blocks, blocks that
+// can't be reached and branches whose arms are the same.
 
 import arrive { Block, Condition, Exit, Operation, Register }
 import random { Rng }
+
+// README.md's program, which adds up the numbers from 1 to its input.
+pub const summing: List<Block> = [
+  Block { name: "start", body: [:input(:r1)], exit: :jump("test") },
+  Block { name: "test", exit: :branch(:equal(:r2, :r1), "done", "add") },
+  Block { name: "add", body: [:add_constant(:r2, 1), :add(:r3, :r2)], exit: :jump("test") },
+  Block { name: "done", body: [:output(:r3)], exit: :halt },
+]
+
+pub fn adds(count: Size) -> List<Operation> { List.filled(count, Operation.add_constant(:r1, 1)) }
+
+pub fn then_halt(take body: List<Operation>) -> List<Block> {
+  [Block { name: "start", body, exit: :halt }]
+}
 
 pub data Sample { program: List<Block>, inputs: List<u32> }
 
@@ -20,6 +34,16 @@ pub fn sample(seed: u64, shape: Shape) -> Sample {
 pub fn huge_sample() -> Sample {
   var rng = random.new(1)
   sample_of(edit rng, :long, 11_000)
+}
+
+// Its loops mostly have no check of their own, since it has few outputs and marked checks.
+pub fn quiet_sample(seed: u64, shape: Shape) -> Sample {
+  var drawn = sample(seed, shape), rng = random.stream(seed, 2)
+  for edit block in drawn.program {
+    block.body.retain(operation => operation is not :output(_) | :check or rng.chance(0.05))
+  }
+
+  drawn
 }
 
 fn sample_of(edit rng: Rng, shape: Shape, count: Int) -> Sample {

@@ -3,17 +3,10 @@
 import arrive {
   Block, Checks, Cutoff, CycleLimit, Detection, Experiment, Glitch, Summary, Trial, assemble,
 }
+import ./programs { summing }
 
-// README.md's program, which adds up the numbers from 1 to its input.
 fn sum_to(last: u32, checks: Checks) -> Experiment {
-  program = [
-    Block { name: "start", body: [:input(:r1)], exit: :jump("test") },
-    Block { name: "test", exit: :branch(:equal(:r2, :r1), "done", "add") },
-    Block { name: "add", body: [:add_constant(:r2, 1), :add(:r3, :r2)], exit: :jump("test") },
-    Block { name: "done", body: [:output(:r3)], exit: :halt },
-  ]
-
-  Experiment(assemble(program, checks), [last], max_cycles: 1000)
+  Experiment(assemble(summing, checks), [last], max_cycles: 1000)
 }
 
 // It assembles to 0 add_constant, 1 add_constant, 2 check, 3 output, 4 input, 5 check and 6 halt.

@@ -1,0 +1,104 @@
+// The latency bound of an image.
+
+import arrive { Address, Block, Bound, Checks, Experiment, Instruction, LatencyBound, assemble }
+import ../demo/relay
+import ./programs { Shape, quiet_sample, sample, summing, then_halt }
+
+fn bound(program: [Block], checks: Checks) -> LatencyBound {
+  assemble(program, checks).latency_bound()
+}
+
+test "the summing program's bound goes by the lower of two equally slow routes" {
+  expect bound(summing, :loops) == :bounded(Bound { cycles: 5, route: [0, 1, 2, 3, 4] })
+  expect bound(summing, :blocks) == :bounded(Bound { cycles: 4, route: [3, 4, 5, 6] })
+  expect bound(summing, :outputs) == :unbounded(1)
+}
+
+test "the relay's slowest route starts just after its loop's check" {
+  expect bound(relay.program, :loops)
+    == :bounded(Bound { cycles: 12, route: [17, 5, 6, 7, 8, 9, 10, 11, 12, 13, 14, 16] })
+  expect bound(relay.program, :blocks) is :bounded(Bound { cycles: 9, .. })
+  expect bound(relay.program, :instructions) is :bounded(Bound { cycles: 2, .. })
+  expect bound(relay.program, :outputs) == :unbounded(5)
+}
+
+test "a program that only halts has a bound of 1" {
+  expect bound(then_halt([]), each(Checks.all)) == :bounded(Bound { cycles: 1, route: [0] })
+}
+
+test "a bound says what it is" {
+  expect "{bound(summing, :loops)}" == "at most 5 cycles, by the route 0, 1, 2, 3, 4"
+  expect "{bound(then_halt([]), :loops)}" == "at most 1 cycle, by the route 0"
+  expect "{bound(summing, :outputs)}" == "no bound, since address 1 is on a loop with no check"
+}
+
+// Where a stray core may be in the next cycle, lowest first.
+fn plain_steps(code: [Instruction], at: Int) -> List<Int> {
+  target = Int(code[at].target)
+  match code[at].opcode {
+    :check | :output | :halt => []
+    :jump => [target]
+    :branch_equal | :branch_less => [min(at + 1, target), max(at + 1, target)]
+    else => [at + 1]
+  }
+}
+
+fn is_on_unchecked_loop(code: [Instruction], at: Int) -> Bool {
+  var seen = Set<Int>(), waiting = plain_steps(code, at)
+  while waiting.pop() is some(next) {
+    if seen.add(next) { waiting += plain_steps(code, next) }
+  }
+
+  seen.has(at)
+}
+
+fn plain_bound(code: [Instruction]) -> LatencyBound {
+  addresses = List.filled_by(code.size, at => at)
+  if addresses.find_where(at => is_on_unchecked_loop(code, at)) is some(at) {
+    return :unbounded(u16(at))
+  }
+
+  // All routes grow by a cycle at a time, and stay in order. Of those that meet, the first goes on.
+  var routes: List<List<Address>> = addresses.map(at => [u16(at)])
+  loop {
+    var longer = List<List<Address>>(), reached = Set<Int>()
+    for route in routes {
+      for next in plain_steps(code, route[route.size - 1]) {
+        if reached.add(next) { longer.push(route + [u16(next)]) }
+      }
+    }
+
+    if longer.is_empty() {
+      return :bounded(Bound { cycles: routes[0].size, route: routes[0] })
+    }
+
+    routes = longer
+  }
+}
+
+test "any program's bound is the one that a plain search finds" (seed: u64, checks: Checks) {
+  shape = each(Shape.all)
+  for drawn in [sample(seed, shape), quiet_sample(seed, shape)] {
+    image = assemble(drawn.program, checks)
+    expect image.latency_bound() == plain_bound(image.code)
+  }
+}
+
+test "no single glitch stays astray for longer than the bound" (seed: u64, checks: Checks) {
+  drawn = quiet_sample(seed, each(Shape.all))
+  experiment = Experiment(assemble(drawn.program, checks), drawn.inputs, max_cycles: 500)
+  :bounded(Bound { cycles, .. }) = experiment.image.latency_bound() else {
+    expect checks == :outputs
+    return
+  }
+
+  glitches = experiment.every_skip() + experiment.random_jumps(200, seed: 1)
+  for verdict in experiment.inject_each(glitches) {
+    expect match verdict {
+      :no_effect => true
+      :missed(_) => false
+      :caught(detection) => detection.latency <= cycles
+      :cut_short(cutoff) => cutoff.cycles_astray <= cycles
+    }
+  }
+}
