@@ -53,12 +53,19 @@ pub type Verdict = experiment.Verdict
 
 // Lays out a program with its checks, works out the signature that's expected at each address, and
 // adds corrections where routes join. The program starts at its first block.
-pub fn assemble(program: [Block], checks: Checks = :loops) -> Image fails ProgramError {
-  claim if succeeds {
+//
+// With a deadline, it adds checks until the image's latency bound is no more than that many cycles.
+pub fn assemble(program: [Block], checks: Checks = :loops, deadline: Int? = none) -> Image
+    fails ProgramError {
+  claim if succeeds and deadline is none {
     result.check_count() <= layout.most_checks(blocks.place(program), checks)
   }
 
   claim if succeeds and checks != :outputs { loops.checks_its_loops(result.code) }
 
-  image.sign(layout.lay_out(blocks.place(program), checks))
+  if deadline is some(cycles) and cycles < blocks.least_deadline {
+    fail :deadline_too_short(cycles)
+  }
+
+  image.sign(layout.lay_out(blocks.place(program), checks, deadline))
 }

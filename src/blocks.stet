@@ -37,7 +37,15 @@ pub data Block { name: Text, body: List<Operation> = [], exit: Exit<Text> }
 // A block whose exit refers to the others by their positions in memory order.
 pub data PlacedBlock { body: [Operation], exit: Exit<u32> }
 
-pub type ProgramError = no_blocks | duplicate_block(Text) | unknown_block(Text) | too_large(Size)
+// A glitch that lands on an ordinary instruction takes a cycle for that, and one for a check.
+pub const least_deadline = 2
+
+pub type ProgramError =
+  | no_blocks
+  | duplicate_block(Text)
+  | unknown_block(Text)
+  | too_large(Size)
+  | deadline_too_short(Int)
 
 ProgramError is Shown {
   fn text(self) -> Text {
@@ -47,6 +55,8 @@ ProgramError is Shown {
       :unknown_block(name) => "no block is named \"{name}\""
       :too_large(size) =>
         "the program needs {size} instructions, and memory holds {max_instructions}"
+      :deadline_too_short(cycles) =>
+        "a deadline of {cycles} is too short, since {least_deadline} cycles is the least"
     }
   }
 }

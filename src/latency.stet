@@ -41,7 +41,7 @@ pub fn bound_of(code: [Instruction]) -> LatencyBound {
 }
 
 // Where a core that's astray may go from each address, if every branch can go either way.
-fn stray_routes(code: [Instruction], target_of: fn(Instruction) -> Int) -> Graph {
+pub fn stray_routes(code: [Instruction], target_of: fn(Instruction) -> Int) -> Graph {
   Graph.filled_by(code.size, (edges, at) => {
     opcode = code[at].opcode
     if opcode.continues and not catches(opcode) { edges.add(at + 1) }
@@ -54,9 +54,14 @@ fn catches(opcode: Opcode) -> Bool { opcode == :check or opcode.is_guarded }
 // The most cycles that a stray core could run from each address.
 fn latencies_in(routes: Graph) -> List<Int> {
   var latencies = List.filled(routes.node_count, 0)
-  for at in routes.postorder(List.filled_by(routes.node_count, at => at)) {
+  for at in successors_first(routes) {
     latencies[at] = 1 + (routes.successors(at).map(next => latencies[next]).max() else 0)
   }
 
   latencies
+}
+
+// Each address comes after those that it leads to, unless that would close a loop.
+pub fn successors_first(routes: Graph) -> List<u32> {
+  routes.postorder(List.filled_by(routes.node_count, at => at))
 }

@@ -1,6 +1,7 @@
 // Turns placed blocks into machine code with its checks, ready to be signed.
 
 import ./blocks { Condition, Exit, Operation, PlacedBlock, ProgramError, falls_to, stay_inside }
+import ./deadline { meet_deadline }
 import ./image { checks_in, has_its_checks, is_entrance, is_well_formed }
 import ./instruction { Instruction, max_instructions }
 import ./loops { checks_its_loops }
@@ -16,10 +17,11 @@ pub type Checks =
   // One before each instruction.
   | instructions
 
-pub fn lay_out(blocks: [PlacedBlock], checks: Checks) -> List<Instruction> fails ProgramError {
+pub fn lay_out(blocks: [PlacedBlock], checks: Checks, deadline: Int? = none) -> List<Instruction>
+    fails ProgramError {
   proved require blocks.size > 0 and stay_inside(blocks)
   claim if succeeds { is_well_formed(result) }
-  claim if succeeds { checks_in(result) <= most_checks(blocks, checks) }
+  claim if succeeds and deadline is none { checks_in(result) <= most_checks(blocks, checks) }
   claim if succeeds and checks != :outputs { checks_its_loops(result) }
 
   var code = List<Instruction>(), starts = List<Size>()
@@ -36,6 +38,7 @@ pub fn lay_out(blocks: [PlacedBlock], checks: Checks) -> List<Instruction> fails
     code.append(block_code(block, position, checks))
   }
 
+  if deadline is some(cycles) { meet_deadline(edit code, edit starts, cycles) }
   if code.size > max_instructions { fail :too_large(code.size) }
   code.map(instruction => linked(instruction, starts))
 }

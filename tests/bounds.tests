@@ -1,6 +1,8 @@
 // The latency bound of an image.
 
-import arrive { Address, Block, Bound, Checks, Experiment, Instruction, LatencyBound, assemble }
+import arrive {
+  Address, Block, Bound, Checks, Experiment, Glitch, Instruction, LatencyBound, assemble,
+}
 import ../demo/relay
 import ./programs { Shape, quiet_sample, sample, summing, then_halt }
 
@@ -93,6 +95,10 @@ test "no single glitch stays astray for longer than the bound" (seed: u64, check
   }
 
   glitches = experiment.every_skip() + experiment.random_jumps(200, seed: 1)
+  expect_none_astray_past(cycles, experiment, glitches)
+}
+
+pub fn expect_none_astray_past(cycles: Int, experiment: Experiment, glitches: [Glitch]) {
   for verdict in experiment.inject_each(glitches) {
     expect match verdict {
       :no_effect => true

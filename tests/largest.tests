@@ -64,3 +64,12 @@ test "a ring that fills the memory has a bound just when it has a check" {
   expect assemble(ring(65_534), :loops).latency_bound()
     == :bounded(Bound { cycles: 65_536, route: List.filled_by(65_536, at => u16.wrap(at - 1)) })
 }
+
+test "a program is too large if its deadline's checks don't fit, and its size includes them" {
+  set_time_limit(120s)
+  full = then_halt(adds(65_534))
+  expect assemble(full, deadline: 65_535).code == assemble(full).code
+  expect assemble(full, deadline: 65_534) fails :too_large(65_537)
+  expect assemble(full, deadline: 2) fails :too_large(131_069)
+  expect assemble(ring(70_000), :outputs, deadline: 2) fails :too_large(140_002)
+}
