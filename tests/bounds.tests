@@ -35,7 +35,7 @@ test "a bound says what it is" {
 }
 
 // Where a stray core may be in the next cycle, lowest first.
-fn plain_steps(code: [Instruction], at: Int) -> List<Int> {
+pub fn plain_steps(code: [Instruction], at: Int) -> List<Int> {
   target = Int(code[at].target)
   match code[at].opcode {
     :check | :output | :halt => []

@@ -1,9 +1,13 @@
 // Assembling with a deadline.
 
-import arrive { Block, Bound, Checks, Experiment, Glitch, Image, Operation, ProgramError, assemble }
+import arrive {
+  Block, Bound, Checks, Exit, Experiment, Glitch, Image, Instruction, Operation, ProgramError,
+  assemble,
+}
+import random
 import ../demo/relay
-import ./bounds { expect_none_astray_past }
-import ./programs { adds, then_halt }
+import ./bounds { expect_none_astray_past, plain_steps }
+import ./programs { Shape, adds, quiet_sample, sample, then_halt }
 
 fn opcodes(image: Image) -> Text { image.code.map(each_one => each_one.opcode.name).join(" ") }
 
@@ -70,4 +74,111 @@ test "a deadline below 2 is refused, even where it would be met" {
   expect assemble([], deadline: deadline) fails :deadline_too_short(deadline)
   expect "{ProgramError.deadline_too_short(1)}"
     == "a deadline of 1 is too short, since 2 cycles is the least"
+}
+
+// The addresses of the added checks. It expects the rest to be the code as it was, with each jump
+// going to the same instruction or to the check that was added before it.
+fn added_checks(before: [Instruction], after: [Instruction]) -> List<Int> {
+  var added = List<Int>(), entrances = List<Int>(), kept = List<Instruction>()
+  for at, instruction in after {
+    if entrances.size == kept.size { entrances.push(at) }
+    if instruction.opcode == :check and before[kept.size].opcode != :check {
+      added.push(at)
+    } else {
+      kept.push(unsigned(instruction))
+    }
+  }
+
+  expect kept == before.map(instruction => {
+    target = if instruction.opcode.jumps { u16(entrances[instruction.target]) } else { 0 }
+    Instruction { ..unsigned(instruction), target }
+  })
+
+  added
+}
+
+fn unsigned(instruction: Instruction) -> Instruction {
+  is_signed = instruction.opcode.jumps or instruction.opcode == :check
+  if is_signed { Instruction { ..instruction, operand: 0 } } else { instruction }
+}
+
+// Whether some route is still going after the deadline, if the check at `left_out` weren't there.
+fn misses(code: [Instruction], deadline: Int, left_out: Int? = none) -> Bool {
+  var places = Set.of(List.filled_by(code.size, at => at))
+  for _ in 0..deadline {
+    steps = places.keys().flat_map(at => plain_steps(code, at))
+    places = Set.of(steps.map(at => if at == left_out { at + 1 } else { at }))
+  }
+
+  not places.is_empty()
+}
+
+fn expect_just_enough_checks(program: [Block], checks: Checks, deadline: Int) {
+  code = assemble(program, checks, deadline).code
+  expect not misses(code, deadline)
+  for at in added_checks(assemble(program, checks).code, code) {
+    expect misses(code, deadline, left_out: at)
+  }
+}
+
+test "any program meets its deadline by added checks alone, and needs each of them" (seed: u64) {
+  set_time_limit(120s)
+  shape = each(Shape.all)
+  var rng = random.stream(seed, 3)
+  for drawn in [sample(seed, shape), quiet_sample(seed, shape)] {
+    deadline = 2 + rng.below(if rng.chance(0.5) { 8 } else { 80 })
+    for checks in Checks.all { expect_just_enough_checks(drawn.program, checks, deadline) }
+  }
+}
+
+// Where loops overlap and have no checks, one that's added for a loop or for the deadline could
+// easily make another needless.
+test "so does each program of three blocks that only branch and add" {
+  set_time_limit(120s)
+  program = List.filled_by(3, at => Block {
+    name: "b{at}",
+    body: adds(each(0, 2)),
+    exit: :branch(:equal(:r1, :r2), "b{each(0..3)}", "b{each(0..3)}"),
+  })
+
+  for deadline in 2..=12 { expect_just_enough_checks(program, :outputs, deadline) }
+}
+
+test "a program that meets its deadline already gets the same image" (seed: u64, checks: Checks) {
+  program = sample(seed, each(Shape.all)).program
+  image = assemble(program, checks)
+  :bounded(bound) = image.latency_bound() else return
+  expect assemble(program, checks, max(bound.cycles, 2)).listing() == image.listing()
+}
+
+test "a straight line gets the fewest checks, however it's cut up" (seed: u64, checks: Checks) {
+  var rng = random.new(seed), program = List<Block>()
+  count = 1 + rng.below(12)
+  for at in 0..count {
+    body = List.filled_by(rng.below(12), _ => match rng.below(20) {
+      0 => Operation.check
+      1 => Operation.output(:r1)
+      else => Operation.add_constant(:r1, 1)
+    })
+
+    exit: Exit = if at == count - 1 { :halt } else { :jump("b{at + 1}") }
+    program.push(Block { name: "b{at}", body, exit })
+  }
+
+  // Each run of adds has to be split into parts that leave a cycle for the check.
+  rng.shuffle(edit program[1..])
+  image = assemble(program, checks)
+  runs = image.code.split_where(instruction => instruction.opcode != :add_constant)
+  for deadline in 2..=20 {
+    fewest = runs.sum(run => max(run.size.ceil_div(deadline - 1) - 1, 0))
+    expect assemble(program, checks, deadline).check_count() == image.check_count() + fewest
+  }
+}
+
+test "any program catches its glitches within its deadline" (seed: u64, checks: Checks) {
+  drawn = quiet_sample(seed, each(Shape.all))
+  deadline = each(2, 3, 7, 30)
+  experiment = Experiment(assemble(drawn.program, checks, deadline), drawn.inputs, max_cycles: 500)
+  glitches = experiment.every_skip() + experiment.random_jumps(200, seed: 1)
+  expect_none_astray_past(deadline, experiment, glitches)
 }

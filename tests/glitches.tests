@@ -3,7 +3,7 @@ import arrive {
   Verdict, assemble,
 }
 import random
-import ./programs { Shape, sample }
+import ./programs { Shape, deadlines, sample }
 
 const max_cycles = 300
 
@@ -97,7 +97,7 @@ fn plain_trial(experiment: Experiment, glitches: [Glitch]) -> Trial {
 
 fn any_experiment(seed: u64, checks: Checks) -> Experiment {
   drawn = sample(seed, each(Shape.all))
-  Experiment(assemble(drawn.program, checks), drawn.inputs, max_cycles)
+  Experiment(assemble(drawn.program, checks, each(deadlines)), drawn.inputs, max_cycles)
 }
 
 // Many share a cycle, some come about when the run is cut off, and a few leave the program.

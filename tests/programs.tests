@@ -18,6 +18,9 @@ pub fn then_halt(take body: List<Operation>) -> List<Block> {
   [Block { name: "start", body, exit: :halt }]
 }
 
+// The rules that hold without a deadline hold with one too.
+pub const deadlines: List<Int?> = [none, 2, 5]
+
 pub data Sample { program: List<Block>, inputs: List<u32> }
 
 // A small program's blocks lead anywhere, so its loops are short. Most of a long one's lead to the

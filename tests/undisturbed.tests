@@ -1,5 +1,5 @@
 import arrive { Block, Checks, Core, Register, State, assemble }
-import ./programs { Shape, sample }
+import ./programs { Shape, deadlines, sample }
 
 data Meaning { outputs: List<u32>, state: State }
 
@@ -52,7 +52,7 @@ fn wrapped(n: i128) -> Int { Int(u32.wrap(n)) }
 test "a program does what its blocks say, wherever the checks go" (seed: u64, checks: Checks) {
   drawn = sample(seed, each(Shape.all))
   meaning = interpret(drawn.program, drawn.inputs, 150)
-  image = assemble(drawn.program, checks)
+  image = assemble(drawn.program, checks, each(deadlines))
   var core = Core(image, drawn.inputs)
 
   // A sample's block has at most 7 instructions, and as many checks.
@@ -68,7 +68,7 @@ test "a join of n routes has n - 1 corrections, and nothing else has any" (
   seed: u64,
   checks: Checks,
 ) {
-  code = assemble(sample(seed, each(Shape.all)).program, checks).code
+  code = assemble(sample(seed, each(Shape.all)).program, checks, each(deadlines)).code
   for at in 0..code.size {
     jumps = code.filter(instruction => instruction.opcode.jumps and instruction.target == at)
     routes = jumps.size + Int(at == 0 or code[at - 1].opcode.continues)
