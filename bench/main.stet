@@ -1,6 +1,7 @@
-// Times the core, a large batch of glitches, and a program that fills the memory.
+// Times the core, a large batch of glitches, and programs that fill the memory.
 
 import arrive { Block, Core, Experiment, Summary, assemble }
+import random
 import ../demo/relay
 
 fn timed(work: fn() -> Text fails arrive.ProgramError) {
@@ -20,6 +21,24 @@ fn full_memory() -> List<Block> {
 
   program.push(Block { name: "b{count}", exit: :halt })
   program
+}
+
+// Loops that overlap in every way, and have no checks but a deadline's.
+fn tangle() -> List<Block> {
+  var rng = random.new(1)
+  count = 35_000
+  List.filled_by(count, index => Block {
+    name: "b{index}",
+    exit: :branch(:equal(:r1, :r2), "b{rng.below(count)}", "b{(index + 1) % count}"),
+  })
+}
+
+fn time_deadline(program: [Block], deadline: Int) {
+  timed(() => {
+    image = assemble(program, :outputs, deadline)
+    :bounded(bound) = image.latency_bound() else panic("a deadline gives a bound")
+    "Assembled {image.code.size.with_commas()} instructions with a bound of {bound.cycles}"
+  })
 }
 
 fn time_jumps(experiment: Experiment, count: Size) {
@@ -44,4 +63,7 @@ fn main() {
   program = full_memory()
   timed(() => "Assembled {assemble(program).code.size.with_commas()} instructions")
   time_jumps(Experiment(assemble(program), [], max_cycles: 1 << 40), 5_000)
+
+  time_deadline(program, 65_535)
+  for deadline in [20, 1000, 65_535] { time_deadline(tangle(), deadline) }
 }

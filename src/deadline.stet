@@ -2,7 +2,7 @@
 
 import graph { Graph }
 import ./instruction { Instruction }
-import ./latency { stray_routes, successors_first }
+import ./latency { latencies_in, stray_routes, successors_first }
 
 // The code isn't linked yet, so it may be too large for the memory. A jump's operand is an index
 // into `starts`, which are moved to match the code.
@@ -39,9 +39,15 @@ fn wanted_checks(routes: Graph, deadline: Int) -> List<Bool> {
     if routes.successors(at).is_empty() { Arrival.caught_within(1) } else { Arrival.undecided }
   })
 
+  // If a branch's quicker arm were followed first, it could use up the time that the slower needs.
+  latencies = latencies_in(routes)
+  slowest_first = routes.with_sorted_edges((one, other) => latencies[one] > latencies[other])
+
   // In this order, a check goes as far ahead of the next as it can, which gives a straight line the
   // fewest. A search only has more than one instruction to decide at the top of a loop.
-  for landing in successors_first(routes) { search_from(landing, routes, edit arrivals, deadline) }
+  for landing in successors_first(routes) {
+    search_from(landing, slowest_first, edit arrivals, deadline)
+  }
 
   arrivals.map(arrival => arrival == :added_check)
 }

@@ -51,8 +51,9 @@ pub fn stray_routes(code: [Instruction], target_of: fn(Instruction) -> Int) -> G
 
 fn catches(opcode: Opcode) -> Bool { opcode == :check or opcode.is_guarded }
 
-// The most cycles that a stray core could run from each address.
-fn latencies_in(routes: Graph) -> List<Int> {
+// The most cycles that a stray core could run from each address, leaving out the steps that close
+// a loop.
+pub fn latencies_in(routes: Graph) -> List<Int> {
   var latencies = List.filled(routes.node_count, 0)
   for at in successors_first(routes) {
     latencies[at] = 1 + (routes.successors(at).map(next => latencies[next]).max() else 0)

@@ -68,6 +68,26 @@ test "a check can go between a branch and the jump after it" {
   expect opcodes(assemble(program, :outputs, deadline: 2)) == "check branch_equal check jump"
 }
 
+// The fewest checks aren't promised here, but a careless choice costs one for each branch.
+test "a long loop of branches needs few checks, whichever arms are the slower" {
+  (taken, other) = each((5, 1), (1, 5))
+  var program = List<Block>()
+  for at in 0..20 {
+    next = "b{(at + 1) % 20}"
+    program += [
+      Block { name: "b{at}", body: adds(2), exit: :branch(:equal(:r1, :r2), "t{at}", "o{at}") },
+      Block { name: "t{at}", body: adds(taken), exit: :jump(next) },
+      Block { name: "o{at}", body: adds(other), exit: :jump(next) },
+    ]
+  }
+
+  // Both of the last arms close the loop, so each gets a check, as it would from `:loops`.
+  expect assemble(program, :outputs, deadline: 1000).check_count() == 2
+
+  // Halving the loop takes up to three more, in one branch's slower arm and in both of the next's.
+  expect assemble(program, :outputs, deadline: 100).check_count() <= 5
+}
+
 test "a deadline below 2 is refused, even where it would be met" {
   deadline = each(1, 0, -1, Int.min_value())
   expect assemble(then_halt([]), each(Checks.all), deadline) fails :deadline_too_short(deadline)

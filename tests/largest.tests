@@ -1,4 +1,5 @@
-import arrive { Block, Bound, Detection, Experiment, Glitch, Operation, assemble }
+import arrive { Block, Bound, Checks, Detection, Experiment, Glitch, Operation, assemble }
+import random
 import ./programs { adds, then_halt }
 
 test "a chain of blocks that fills the memory runs to its last address" {
@@ -72,4 +73,25 @@ test "a program is too large if its deadline's checks don't fit, and its size in
   expect assemble(full, deadline: 65_534) fails :too_large(65_537)
   expect assemble(full, deadline: 2) fails :too_large(131_069)
   expect assemble(ring(70_000), :outputs, deadline: 2) fails :too_large(140_002)
+}
+
+test "a deadline's checks may fill the memory" {
+  set_time_limit(120s)
+  image = assemble(ring(32_767), :outputs, deadline: 2)
+  expect image.code.size == 65_536 and image.latency_bound() is :bounded(Bound { cycles: 2, .. })
+}
+
+test "a tangle of loops that takes most of the memory meets short and long deadlines" {
+  set_time_limit(120s)
+  var rng = random.new(1)
+  count = 30_000
+  program = List.filled_by(count, index => Block {
+    name: "b{index}",
+    exit: :branch(:equal(:r1, :r2), "b{rng.below(count)}", "b{(index + 1) % count}"),
+  })
+
+  deadline = each(20, 1000, Int.max_value())
+  image = assemble(program, each(Checks.outputs, Checks.loops), deadline)
+  expect image.code.size > 50_000
+  expect image.latency_bound() is :bounded(bound) and bound.cycles <= deadline
 }
