@@ -66,14 +66,16 @@ Cut short doesn't mean safe: under `:outputs`, a core may stay astray forever.
 | `Summary.of(verdicts)` | Counts the four verdicts apart, with the mean and worst latency of those that were caught. |
 
 The demo lists and glitches an overcurrent relay: `stet build demo/main.stet -o tmp/demo && tmp/demo`.
-It ends by comparing the four choices of `checks`, with latencies in cycles:
+It ends by comparing the four choices of `checks` and two deadlines, with latencies in cycles:
 
 ```text
-checks        of code  of time  caught  missed  cut short  no effect  mean latency  worst
-outputs         13.6%     0.3%   10702       0          0        438         316.0   1142
-loops           17.4%     8.5%   10837       0          0        406           4.2     12
-blocks          29.6%    21.6%   11100       0          0        350           2.8      9
-instructions    50.0%    50.0%   11986       0          0        288           1.4      2
+checks             of code  of time  caught  missed  cut short  no effect  mean latency  worst  bound
+outputs              13.6%     0.3%   10702       0          0        438         316.0   1142   none
+loops                17.4%     8.5%   10837       0          0        406           4.2     12     12
+blocks               29.6%    21.6%   11100       0          0        350           2.8      9      9
+instructions         50.0%    50.0%   11986       0          0        288           1.4      2      2
+loops, deadline 7    20.8%    15.5%   10972       0          0        374           2.9      7      7
+loops, deadline 4    26.9%    26.7%   11177       0          0        375           2.1      4      4
 ```
 
 There's always a check before each output and halt, and wherever a block has `:check`. `:outputs`

@@ -5,8 +5,8 @@ import arrive { Checks, Experiment, Glitch, Summary, assemble }
 import unicode
 import ./relay
 
-fn relay_with(checks: Checks) -> Experiment {
-  Experiment(assemble(relay.program, checks), relay.readings(100), max_cycles: 10_000)
+fn relay_with(checks: Checks, deadline: Int? = none) -> Experiment {
+  Experiment(assemble(relay.program, checks, deadline), relay.readings(100), max_cycles: 10_000)
 }
 
 fn show_false_trips(experiment: Experiment) {
@@ -22,12 +22,17 @@ fn show_false_trips(experiment: Experiment) {
   }
 }
 
-fn comparison_row(checks: Checks) -> List<Text> {
-  experiment = relay_with(checks)
+fn comparison_rows() -> List<List<Text>> {
+  Checks.all.map(checks => comparison_row(checks))
+    + [7, 4].map(deadline => comparison_row(:loops, deadline))
+}
+
+fn comparison_row(checks: Checks, deadline: Int? = none) -> List<Text> {
+  experiment = relay_with(checks, deadline)
   glitches = experiment.every_skip() + experiment.random_jumps(10_000, seed: 1)
   summary = Summary.of(experiment.inject_each(glitches))
   [
-    checks.name,
+    if deadline is some(cycles) { "{checks.name}, deadline {cycles}" } else { checks.name },
     percent(experiment.cost.code_share()),
     percent(experiment.cost.time_share()),
     "{summary.caught}",
@@ -36,6 +41,7 @@ fn comparison_row(checks: Checks) -> List<Text> {
     "{summary.no_effect}",
     summary.mean_latency()?.to_fixed(1) else "-",
     summary.worst_latency.map(cycles => "{cycles}") else "-",
+    if experiment.image.latency_bound() is :bounded(bound) { "{bound.cycles}" } else { "none" },
   ]
 }
 
@@ -49,10 +55,10 @@ fn main() {
   var rows: List<List<Text>> = [
     [
       "checks", "of code", "of time", "caught", "missed", "cut short", "no effect", "mean latency",
-      "worst",
+      "worst", "bound",
     ],
   ]
-  for checks in Checks.all { rows.push(comparison_row(checks)) }
-  alignments = [unicode.Align.left] + List.filled(8, unicode.Align.right)
+  rows += comparison_rows()
+  alignments = [unicode.Align.left] + List.filled(9, unicode.Align.right)
   Console.print("\n{unicode.format_table(rows, alignments).trim_end()}")
 }

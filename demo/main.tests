@@ -24,11 +24,13 @@ test "the listing shows where the relay's routes join" {
   ]
 }
 
-test "the policies compare as README.md shows" {
-  expect Checks.all.map(checks => comparison_row(checks).join(" ")) == [
-    "outputs 13.6% 0.3% 10702 0 0 438 316.0 1142",
-    "loops 17.4% 8.5% 10837 0 0 406 4.2 12",
-    "blocks 29.6% 21.6% 11100 0 0 350 2.8 9",
-    "instructions 50.0% 50.0% 11986 0 0 288 1.4 2",
+test "the policies and deadlines compare as README.md shows" {
+  expect comparison_rows().map(row => row.join(" ")) == [
+    "outputs 13.6% 0.3% 10702 0 0 438 316.0 1142 none",
+    "loops 17.4% 8.5% 10837 0 0 406 4.2 12 12",
+    "blocks 29.6% 21.6% 11100 0 0 350 2.8 9 9",
+    "instructions 50.0% 50.0% 11986 0 0 288 1.4 2 2",
+    "loops, deadline 7 20.8% 15.5% 10972 0 0 374 2.9 7 7",
+    "loops, deadline 4 26.9% 26.7% 11177 0 0 375 2.1 4 4",
   ]
 }
