@@ -62,10 +62,24 @@ pub fn assemble(program: [Block], checks: Checks = :loops, deadline: Int? = none
   }
 
   claim if succeeds and checks != :outputs { loops.checks_its_loops(result.code) }
+  claim if succeeds and deadline is some(cycles) {
+    cycles >= 2 and result.latency_bound() is :bounded(bound) and bound.cycles <= cycles
+  }
 
   if deadline is some(cycles) and cycles < blocks.least_deadline {
     fail :deadline_too_short(cycles)
   }
 
-  image.sign(layout.lay_out(blocks.place(program), checks, deadline))
+  signed = image.sign(layout.lay_out(blocks.place(program), checks, deadline))
+
+  // The search that chooses the checks isn't proved, so its answer is checked.
+  if deadline is some(cycles) and not meets(signed, cycles) {
+    panic("the added checks meet the deadline")
+  }
+
+  signed
+}
+
+fn meets(signed: Image, deadline: Int) -> Bool {
+  signed.latency_bound() is :bounded(bound) and bound.cycles <= deadline
 }

@@ -86,17 +86,57 @@ pub fn one_fault_never_gets_past(
 pub fn one_fault_is_soon_caught(
   program: [Block],
   checks: Checks,
+  deadline: Int?,
   inputs: [u32],
   before: Size,
   fault: Fault,
 ) -> Bool fails ProgramError {
   claim if succeeds { result }
 
-  image = assemble(program, checks)
+  image = assemble(program, checks, deadline)
   var core = Core(image, inputs)
   _ = core.run(before)
   if checks == :outputs or core.state != :running or fault == :jump(core.pc) { return true }
   core.disturb(fault)
   _ = core.run(image.code.size + 2)
+  core.state is :trapped(_) | :out_of_input
+}
+
+// No single fault leaves a core running for as many cycles as the image's bound.
+pub fn one_fault_never_outlasts_the_bound(
+  image: Image,
+  inputs: [u32],
+  before: Size,
+  fault: Fault,
+) -> Bool {
+  claim result
+
+  :bounded(bound) = image.latency_bound() else return true
+  var core = Core(image, inputs)
+  _ = core.run(before)
+  if core.state != :running or fault == :jump(core.pc) { return true }
+  core.disturb(fault)
+  _ = core.run(bound.cycles)
+  core.state is :trapped(_) | :out_of_input
+}
+
+// With a deadline, under any policy, one fault is caught within that many cycles, unless the input
+// runs out first.
+pub fn one_fault_is_caught_by_the_deadline(
+  program: [Block],
+  checks: Checks,
+  deadline: Size,
+  inputs: [u32],
+  before: Size,
+  fault: Fault,
+) -> Bool fails ProgramError {
+  claim if succeeds { result }
+
+  image = assemble(program, checks, deadline)
+  var core = Core(image, inputs)
+  _ = core.run(before)
+  if core.state != :running or fault == :jump(core.pc) { return true }
+  core.disturb(fault)
+  _ = core.run(deadline)
   core.state is :trapped(_) | :out_of_input
 }

@@ -5,6 +5,7 @@ must only panic explicitly
 
 import ./image { Image }
 import ./instruction { Address, Instruction, Opcode, Signature, folding_keeps_apart }
+import ./latency { is_stray_step, may_outlast }
 import ./loops { a_check_gets_nearer, checks_its_loops, cycles_to_check }
 
 pub const memory_words = 256
@@ -206,8 +207,17 @@ pub fn Core.run(edit self, max_cycles: Size) -> List<u32> {
     cycles_to_check(@image.code, @pc) + max_cycles <= cycles_to_check(@image.code, old @pc)
   }
 
+  // Nor can it run for longer than some route that meets no check.
+  claim if @strays == :one and @state == :running { may_outlast(@image.code, old @pc, max_cycles) }
+
   var outputs = List<u32>()
-  for _ in 0..max_cycles {
+  for done in 0..max_cycles {
+    invariant if @strays == :one
+        and @state == :running
+        and may_outlast(@image.code, @pc, max_cycles - done) {
+      may_outlast(@image.code, old @pc, max_cycles)
+    }
+
     if @state != :running { break }
     if @step() is some(value) { outputs.push(value) }
   }
@@ -235,6 +245,9 @@ pub inline fn Core.step(edit self) -> u32? {
   claim if @is_bound_for_a_trap() and @state == :running {
     cycles_to_check(@image.code, @pc) < cycles_to_check(@image.code, old @pc)
   }
+
+  // A stray core that's still running has taken a step of a route that meets no check.
+  claim if @strays == :one and @state == :running { is_stray_step(@image.code, old @pc, @pc) }
 
   if @state != :running { return none }
   @cycles += 1

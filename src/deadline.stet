@@ -2,22 +2,40 @@
 
 import graph { Graph }
 import ./instruction { Instruction }
+import ./layout { can_be_linked, checks_its_backward_jumps }
 import ./latency { latencies_in, stray_routes, successors_first }
 
 // The code isn't linked yet, so it may be too large for the memory. A jump's operand is an index
 // into `starts`, which are moved to match the code.
 pub fn meet_deadline(edit code: List<Instruction>, edit starts: List<Size>, deadline: Int) {
+  proved require can_be_linked(code, starts)
+  claim can_be_linked(code, starts)
+  claim if checks_its_backward_jumps(old code, old starts) {
+    checks_its_backward_jumps(code, starts)
+  }
+
   is_wanted = wanted_checks(stray_routes(code, jump => starts[jump.operand]), deadline)
 
   var checked = List<Instruction>(), entrances = List<Size>()
+  spec var origins: [Int] = []
   for at, instruction in code {
+    invariant is_spread(code[..at], checked, entrances, origins)
+
     entrances.push(checked.size)
-    if is_wanted[at] { checked.push(Instruction { opcode: :check }) }
+    if is_wanted[at] {
+      checked.push(Instruction { opcode: :check })
+      spec origins = origins + [at]
+    }
+
     checked.push(instruction)
+    spec origins = origins + [at]
   }
 
+  moved = starts.map(start => entrances[start])
+  proof spreading_keeps_it_linkable(code, checked, entrances, origins, starts, moved)
+  proof spreading_keeps_loops_checked(code, checked, entrances, origins, starts, moved)
   code = checked
-  starts = starts.map(start => entrances[start])
+  starts = moved
 }
 
 // What a stray core meets when a route brings it to an instruction.
@@ -84,4 +102,61 @@ fn cycles_from(at: Size, routes: Graph, arrivals: [Arrival]) -> Int? {
   }
 
   1 + slowest
+}
+
+// Whether `checked` is the code with at most one more check before each instruction. `entrances`
+// has the new address of each instruction or of its check, and `origins` maps both back.
+spec fn is_spread(
+  code: [Instruction],
+  checked: [Instruction],
+  entrances: [Size],
+  origins: [Int],
+) -> Bool {
+  entrances.size == code.size
+    and origins.size == checked.size
+    and (every at, entrance in entrances { entrance < checked.size and origins[entrance] == at })
+    and (every at, origin in origins {
+      0 <= origin < code.size and entrances[origin] <= at <= entrances[origin] + 1
+    })
+    and (every at, origin in origins {
+      is_last = at + 1 == origins.size or origins[at + 1] != origin
+      if is_last { checked[at] == code[origin] } else { checked[at].opcode == :check }
+    })
+    and (every at in 1..origins.size {
+      origins[at] == origins[at - 1] + Int(entrances[origins[at]] == at)
+    })
+    and (every j in 0..origins.size {
+      every i in 0..j { origins[i] <= origins[j] }
+    })
+    and (if code.size > 0 {
+      entrances[0] == 0 and origins[origins.size - 1] == code.size - 1
+    })
+}
+
+proof fn spreading_keeps_it_linkable(
+  code: [Instruction],
+  checked: [Instruction],
+  entrances: [Size],
+  origins: [Int],
+  starts: [Size],
+  moved: [Size],
+) {
+  require can_be_linked(code, starts) and is_spread(code, checked, entrances, origins)
+  require moved.size == starts.size
+    and every block, start in starts { moved[block] == entrances[start] }
+  claim can_be_linked(checked, moved)
+}
+
+proof fn spreading_keeps_loops_checked(
+  code: [Instruction],
+  checked: [Instruction],
+  entrances: [Size],
+  origins: [Int],
+  starts: [Size],
+  moved: [Size],
+) {
+  require can_be_linked(code, starts) and is_spread(code, checked, entrances, origins)
+  require moved.size == starts.size
+    and every block, start in starts { moved[block] == entrances[start] }
+  claim if checks_its_backward_jumps(code, starts) { checks_its_backward_jumps(checked, moved) }
 }

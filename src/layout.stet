@@ -79,12 +79,19 @@ spec fn leads_on(exit: Exit<u32>, position: Int) -> Bool {
   exit is :jump(target) | :branch(_, _, target) and target == position + 1
 }
 
+pub spec fn can_be_linked(code: [Instruction], starts: [Size]) -> Bool {
+  has_its_checks(code)
+    and ends_its_run(code)
+    and is_entrance(code, 0)
+    and every start in starts { is_entrance(code, start) }
+}
+
 spec fn ends_its_run(code: [Instruction]) -> Bool {
   code.size > 0 and not code[code.size - 1].opcode.continues
 }
 
 // `checks_its_loops`, for code that isn't linked yet.
-spec fn checks_its_backward_jumps(code: [Instruction], starts: [Size]) -> Bool {
+pub spec fn checks_its_backward_jumps(code: [Instruction], starts: [Size]) -> Bool {
   every at, instruction in code {
     if instruction.opcode.jumps
         and starts.get(instruction.operand) is some(target)
