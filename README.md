@@ -53,11 +53,12 @@ A run gets the first of these verdicts that fits:
 - `:cut_short`: the input or `max_cycles` ran out first. It says which, and for how many cycles the
   core had been astray, counted as a latency is. The 87 above went back to the `input`.
 
-Cut short doesn't mean safe: under `:outputs`, a core may stay astray forever.
+Cut short doesn't mean safe: under `:outputs` with no deadline, a core may stay astray forever.
 
 | Call | What it does |
 |-|-|
-| `assemble(blocks, checks = :loops)` | Returns a signed `Image`, or fails if there are no blocks, a name is repeated or unknown, or the code doesn't fit. |
+| `assemble(blocks, checks = :loops, deadline = none)` | Returns a signed `Image`, or fails if the deadline is below 2, there are no blocks, a name is repeated or unknown, or the code doesn't fit. |
+| `image.latency_bound()` | Gives the most cycles that a single glitch could go uncaught, and the slowest route. |
 | `image.listing()` | Shows each instruction and the signature expected there. They're also in `image.code` and `image.signatures`. |
 | `Core(image, inputs)` | A processor to drive yourself, with `step()`, `run(max_cycles)` and `disturb(fault)`. |
 | `Experiment(image, inputs, max_cycles)` | Makes an undisturbed run, and keeps its `outputs`, `final_state` and `cost`. |
@@ -82,6 +83,47 @@ There's always a check before each output and halt, and wherever a block has `:c
 adds no others, `:loops` one at the end of each block that closes a loop, `:blocks` one at the end
 of each block, and `:instructions` one before each instruction. Where the same block has a check
 there already, it serves. Blocks never share one.
+
+## Meeting a deadline
+
+A sampled worst latency is no promise, but an image's latency bound is, and it takes no inputs and
+no run. Give `assemble` a deadline in cycles, beside any policy, and it adds checks until the bound
+is no more than that. With the program above:
+
+```stet
+Console.print("{assemble(program).latency_bound()}")
+Console.print("{assemble(program, checks: :outputs).latency_bound()}")
+
+match assemble(program, checks: :loops, deadline: 3).latency_bound() {
+  :bounded(bound) => Console.print("{bound.cycles} cycles, through {bound.route}")
+  :unbounded(address) => Console.print("the loop at {address} needs a check")
+}
+```
+
+```text
+at most 5 cycles, by the route 0, 1, 2, 3, 4
+no bound, since address 1 is on a loop with no check
+3 cycles, through [0, 1, 2]
+```
+
+The bound is the most cycles that a core could run after a single glitch, counted as a latency is.
+It ignores the data, so real runs may never reach it: the glitch may land on any address, every
+branch may then go either way, inputs never run out, and loads and stores never trap. So a route
+ends at its first check, and landing on a check, an output or a halt takes 1 cycle.
+
+- `:bounded` also has the slowest route, as the addresses executed, which shows where a check would
+  help. Of equally slow routes, it's the one with the lower address where they first differ.
+- `:unbounded` means that some loop has no check, and has the lowest address on such a loop.
+
+A deadline only adds checks, which are like any others in the listing, the costs and the verdicts.
+The policy's and the marked ones stay, and count toward it.
+
+- No added check is needless: without any one of them, the deadline would be missed. So a program
+  that meets it already gets the very same image.
+- A program with no branch and no loop gets the fewest checks that will do. For others the fewest
+  isn't promised, and a longer deadline can even take more checks than a shorter one.
+- Any deadline of 2 or more can be met, memory allowing, and a smaller one fails with
+  `:deadline_too_short`. If the checks don't fit, the size in `:too_large` includes them.
 
 ## The processor
 
@@ -110,8 +152,9 @@ running the very same instructions from other addresses passes.
 
 ## What's proved
 
-These hold for every program that assembles, on any inputs. The rules about whole runs are stated in
-[proved.stet](proved.stet), and the others on the types and functions that they're about.
+These hold for every program that assembles, with or without a deadline, on any inputs. The rules
+about whole runs are stated in [proved.stet](proved.stet), and the others on the types and functions
+that they're about.
 
 **With no faults**
 - A program never fails a check, and none of its outputs is held back. It only stops at a halt, at
@@ -121,11 +164,16 @@ These hold for every program that assembles, on any inputs. The rules about whol
 **With one skip or stray jump** that moves the program counter
 - Nothing more is output, the core never halts normally, and any check that it reaches traps.
 - With any policy but `:outputs`, it traps within the program's length plus two cycles, unless the
-  input runs out first. That an experiment reports this latency is only tested.
+  input runs out first.
+- If the image has a bound, it traps within that many cycles, unless the input runs out first.
+- With a deadline, under any policy, it traps within that many cycles, unless the input runs out
+  first. The search that chooses the checks isn't proved. Instead, every assembly with a deadline
+  checks the image's bound against it, and would panic if it were missed.
 - It's never reported as missed, by `inject` or by `inject_each`.
 
 These rely on every address having its own signature. That's checked on every assembly, which starts
-again from another seed if two are the same.
+again from another seed if two are the same. That an experiment reports these latencies is only
+tested.
 
 **With any number of faults**
 - `step`, `run` and `inject` return just the values of those outputs that ran straight after a
@@ -139,9 +187,13 @@ That `inject` makes its glitches strike at the right cycles is only tested.
 **Of the code and the reports**
 - With any policy but `:outputs`, no legal route goes backward without a check, so every loop has
   one.
-- A program has no more checks than the rules above add up to, taking a block to close a loop if its
-  exit goes backward in memory. That such an exit really closes a loop is only tested, and so is
-  that one check serves where a block needs two.
+- Without a deadline, a program has no more checks than the rules above add up to, taking a block to
+  close a loop if its exit goes backward in memory. That such an exit really closes a loop is only
+  tested, and so is that one check serves where a block needs two.
+- A bound's number is exact: no route is slower, and one that starts where its route does is that
+  slow. Every call checks its own working before it gives a number. The rest of the route is only
+  tested, and so is that there's a bound whenever every loop has a check.
+- A deadline below 2 is refused.
 - Every bit of an instruction's fields is in its word, and the word is folded in by the formula
   above.
 - A summary has the right count of each kind of verdict, and the right total and worst latency.
@@ -158,6 +210,9 @@ The random programs have up to 100 blocks. Single cases fill the memory, or run 
   undisturbed run.
 - Exactly where each policy puts its checks, against a plain layout, and that only joins get
   corrections.
+- A bound's route, and the address that's given where there's no bound, against a plain search.
+- That every deadline of 2 or more is met, by added checks alone, that none of those is needless,
+  that a straight line gets the fewest, and that the size in a refusal includes them.
 - That `:instructions` catches a stray jump within two cycles, unless the input or `max_cycles` runs
   out first.
 - That ordinary instructions cancel no more often than chance, and that no pair of jumps gets a
@@ -167,7 +222,7 @@ The random programs have up to 100 blocks. Single cases fill the memory, or run 
 ## Speed
 
 bench/main.stet, built like the demo, runs 200 to 300 million instructions a second on one core,
-judges 3 to 4 million glitches of the relay a second, and assembles a full memory in about 10 ms. A
-glitch costs as many cycles as it stays uncaught, so one that's cut short may take all of
-`max_cycles`. A program whose constants are crafted to make signatures repeat can take minutes to
-assemble.
+judges 3 to 4 million glitches of the relay a second, and assembles a full memory in about 10 ms.
+Meeting a deadline and giving the bound takes 10 to 25 ms in all, whatever the deadline. A glitch
+costs as many cycles as it stays uncaught, so one that's cut short may take all of `max_cycles`. A
+program whose constants are crafted to make signatures repeat can take minutes to assemble.

@@ -7,7 +7,7 @@ import arrive {
 import random
 import ../demo/relay
 import ./bounds { expect_none_astray_past, plain_steps }
-import ./programs { Shape, adds, quiet_sample, sample, then_halt }
+import ./programs { Shape, adds, quiet_sample, sample, summing, then_halt }
 
 fn opcodes(image: Image) -> Text { image.code.map(each_one => each_one.opcode.name).join(" ") }
 
@@ -19,6 +19,11 @@ fn block_for_each(body: [Operation]) -> List<Block> {
   })
 
   blocks + [Block { name: "b{body.size}", exit: :halt }]
+}
+
+test "README.md's example meets its deadline" {
+  expect assemble(summing, checks: :loops, deadline: 3).latency_bound()
+    == :bounded(Bound { cycles: 3, route: [0, 1, 2] })
 }
 
 test "a deadline that's met already leaves the relay's image as it is" {
