@@ -9,7 +9,7 @@
 5. Checks and corrections never change what a program computes.
 6. What's reported of a glitch, and of the checks' cost, is what a run of the core really gives.
 7. With any policy but `:outputs`, every loop has a check, so a core that has gone astray can't run
-   on for long.
+   on for long. A restart closes a loop, as a jump to the first block does.
 8. A policy adds no checks but those that README.md gives it. A deadline's come on top of those.
 9. A signature depends on the instructions executed, and not on where they sit. Small constants and
    nearby addresses cancel each other no more often than chance.
@@ -21,6 +21,10 @@
     within that many cycles, unless the input or `max_cycles` runs out first.
 14. A deadline only adds checks, and none that's needless: without any one of them, it would be
     missed. A program with no branch and no loop gets the fewest that will do.
+15. After a restart, a program computes just what it would from power-on, given the inputs that are
+    still unread. Its outputs so far stay, and its cycles and costs go on counting.
+16. A restart never hides a glitch. A core that's astray is still astray after one, so there rules 4
+    and 11 to 13 outrank rule 15.
 
 ## Other rules
 - The assembler chooses the order of the blocks in memory, and leaves out those that can't be reached.
