@@ -28,8 +28,9 @@ pub type Operation =
 // Numbers are compared as unsigned.
 pub type Condition = equal(Register, Register) | less(Register, Register)
 
-// A branch goes to the first block if its condition holds, and otherwise to the second.
-pub type Exit<Label> = halt | jump(Label) | branch(Condition, Label, Label)
+// A branch goes to the first block if its condition holds, and otherwise to the second. A restart
+// zeroes the registers and the data, and goes to the start of the program.
+pub type Exit<Label> = halt | jump(Label) | branch(Condition, Label, Label) | restart
 
 // A program is a list of blocks, and starts at the first.
 pub data Block { name: Text, body: List<Operation> = [], exit: Exit<Text> }
@@ -107,15 +108,16 @@ fn relabeled<Label, E>(exit: Exit<Label>, number_of: fn(Label) -> u32 fails E) -
     fails E {
   match exit {
     :halt => :halt
+    :restart => :restart
     :jump(target) => :jump(number_of(target))
     :branch(condition, taken, other) => :branch(condition, number_of(taken), number_of(other))
   }
 }
 
-// The last target is the one that's best placed next, where it needs no jump.
+// The blocks that an exit names. The last is best placed next, where it needs no jump.
 pub fn Exit.targets<Label: Copy>(self) -> List<Label> {
   match self {
-    :halt => []
+    :halt | :restart => []
     :jump(target) => [target]
     :branch(_, taken, other) => [taken, other]
   }

@@ -30,6 +30,7 @@ test "only the jump that closes a loop goes backward" {
 fn targets_of(exit: Exit<u32>) -> List<u32> {
   match exit {
     :halt => []
+    :restart => [0]
     :jump(to) => [to]
     :branch(_, taken, other) => [taken, other]
   }

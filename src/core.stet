@@ -296,6 +296,13 @@ pub inline fn Core.step(edit self) -> u32? {
     :branch_less => if left < right { return @jump(instruction) }
     :jump => return @jump(instruction)
     :halt => return @stop(if @is_cleared() { :halted } else { :trapped(:unchecked) })
+    :restart => {
+      @registers = [0; 16]
+      @memory = [0; memory_words]
+
+      // Its correction leads to the first signature. Resetting that instead would hide a glitch.
+      return @jump(instruction)
+    }
   }
 
   @go_on(instruction)

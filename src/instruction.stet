@@ -47,10 +47,11 @@ pub table Opcode | code: u8 | continues: Bool | jumps: Bool | is_guarded: Bool {
   branch_less    | 0x12     | true            | true        | false
   jump           | 0x13     | false           | true        | false
   halt           | 0x14     | false           | false       | true
+  restart        | 0x15     | false           | true        | false
 }
 
-// The operand is a constant, the signature that a check expects, or the correction that a jump or
-// a taken branch applies. Fields that an opcode doesn't use are zero.
+// The operand is a constant, the signature that a check expects, or the correction that a jump, a
+// restart or a taken branch applies. Fields that an opcode doesn't use are zero.
 pub data Instruction {
   opcode: Opcode,
   a: Register = :r0,
@@ -72,6 +73,7 @@ Instruction is Shown {
       :branch_equal | :branch_less => "{@opcode} {@a}, {@b} to {@target}{correction}"
       :jump => "jump to {@target}{correction}"
       :halt => "halt"
+      :restart => "restart{correction}"
     }
   }
 }

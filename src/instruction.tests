@@ -99,6 +99,7 @@ test "each opcode's text shows the fields that it uses" {
     "branch_less r10, r3 to 65001, correct by 00abcdef",
     "jump to 65001, correct by 00abcdef",
     "halt",
+    "restart, correct by 00abcdef",
   ]
 }
 
@@ -111,4 +112,5 @@ test text_of {
   :jump, 0           => "jump to 65001"
   :jump, 1           => "jump to 65001, correct by 00000001"
   :jump, 0xffff_ffff => "jump to 65001, correct by ffffffff"
+  :restart, 0        => "restart"
 }

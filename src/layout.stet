@@ -70,6 +70,7 @@ spec fn most_at_exit(exit: Exit<u32>, position: Int, checks: Checks) -> Int {
 spec fn goes_back(exit: Exit<u32>, position: Int) -> Bool {
   match exit {
     :halt => false
+    :restart => true
     :jump(target) => target <= position
     :branch(_, taken, other) => taken <= position or other <= position
   }
@@ -145,6 +146,7 @@ fn block_code(block: PlacedBlock, position: Size, checks: Checks) -> List<Instru
 
   last = match block.exit {
     :halt => Instruction { opcode: :halt }
+    :restart => Instruction { opcode: :restart, operand: 0 }  // It's linked as a jump to block 0.
     :jump(target) | :branch(_, _, target) => Instruction { opcode: :jump, operand: target }
   }
 
@@ -154,7 +156,7 @@ fn block_code(block: PlacedBlock, position: Size, checks: Checks) -> List<Instru
 
 fn checks_exit(checks: Checks, exit: Exit<u32>, position: Size) -> Bool {
   match checks {
-    :loops => exit.targets().any(target => target <= position)
+    :loops => exit == :restart or exit.targets().any(target => target <= position)
     :blocks => true
     :outputs | :instructions => false
   }

@@ -30,6 +30,7 @@ test "each policy puts its checks where it says" {
 fn plain_opcodes(block: PlacedBlock, position: Int, checks: Checks) -> List<Text> {
   (ending, goes_back): (List<Text>, Bool) = match block.exit {
     :halt => (["halt"], false)
+    :restart => (["restart"], true)
     :jump(to) => (if to == position + 1 { [] } else { ["jump"] }, to <= position)
     :branch(condition, taken, to) => {
       name = if condition is :equal(_, _) { "branch_equal" } else { "branch_less" }
@@ -59,6 +60,7 @@ fn expect_plain_layout(program: [Block], checks: Checks) {
     names += plain_opcodes(block, position, checks)
     if block.exit is :branch(_, taken, _) { destinations.push(taken) }
     if block.exit is :jump(to) | :branch(_, _, to) and to != position + 1 { destinations.push(to) }
+    if block.exit == :restart { destinations.push(0) }
   }
 
   code = lay_out(blocks, checks)

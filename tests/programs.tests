@@ -12,6 +12,11 @@ pub const summing: List<Block> = [
   Block { name: "done", body: [:output(:r3)], exit: :halt },
 ]
 
+// The program with another exit for the block of this name.
+pub fn with_exit(program: [Block], name: Str, exit: Exit) -> List<Block> {
+  program.map(block => if block.name == name { Block { ..block, exit } } else { block })
+}
+
 pub fn adds(count: Size) -> List<Operation> { List.filled(count, Operation.add_constant(:r1, 1)) }
 
 pub fn then_halt(take body: List<Operation>) -> List<Block> {

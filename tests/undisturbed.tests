@@ -38,6 +38,11 @@ fn interpret(program: [Block], inputs: [u32], max_blocks: Int) -> Meaning {
 
     name = match block.exit {
       :halt => return Meaning { outputs, state: :halted }
+      :restart => {
+        for register in Register.all { values[register] = 0 }
+        memory = List.filled(256, 0)
+        program[0].name
+      }
       :jump(next) => next
       :branch(:equal(a, b), taken, other) => if values[a] == values[b] { taken } else { other }
       :branch(:less(a, b), taken, other) => if values[a] < values[b] { taken } else { other }
