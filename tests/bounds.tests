@@ -40,6 +40,7 @@ pub fn plain_steps(code: [Instruction], at: Int) -> List<Int> {
   match code[at].opcode {
     :check | :output | :halt => []
     :jump => [target]
+    :restart => [0]
     :branch_equal | :branch_less => [min(at + 1, target), max(at + 1, target)]
     else => [at + 1]
   }

@@ -39,13 +39,17 @@ fn Machine.step(edit self) -> State {
   if code == 0x0d { @memory[y +% operand] = x }
   if code == 0x0e { @registers[a] = @inputs.remove(0) }
   if code == 0x0f { @outputs.push(x) }
+  if code == 0x15 {
+    @registers = List.filled(16, u32(0))
+    @memory = List.filled(256, u32(0))
+  }
 
   is_taken = (code == 0x11 and x == y) or (code == 0x12 and x < y) or code == 0x13
   folded = if code is 0x11 | 0x12 and not is_taken { ~word & 0xffff_ffff_0000_0000 } else { word }
   product = (@signature ^ scramble(scramble(u32(folded >> 32)))) *% 0x9e37_79b1
   @signature = ((product <<% 15) | (product >> 17)) ^ scramble(u32.wrap(folded))
   @executed.push(@pc)
-  @pc = if is_taken { Int((word >> 32) & 0xffff) } else { @pc + 1 }
+  @pc = if code == 0x15 { 0 } else if is_taken { Int((word >> 32) & 0xffff) } else { @pc + 1 }
   :running
 }
 
@@ -123,7 +127,9 @@ test "an undisturbed run costs what it does on a plain processor" (seed: u64, ch
   expect experiment.cost == Cost {
     instructions: machine.words.size,
     checks: machine.words.count(word => word >> 56 == 0x10),
-    corrections: machine.words.count(word => word >> 56 is 0x11..=0x13 and u32.wrap(word) != 0),
+    corrections: machine.words.count(
+      word => word >> 56 is 0x11..=0x13 | 0x15 and u32.wrap(word) != 0
+    ),
     cycles: fetched.size,
     check_cycles: fetched.count(word => word >> 56 == 0x10),
   }

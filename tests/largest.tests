@@ -1,6 +1,6 @@
 import arrive { Block, Bound, Checks, Detection, Experiment, Glitch, Operation, assemble }
 import random
-import ./programs { adds, then_halt }
+import ./programs { adds, then_halt, with_exit }
 
 test "a chain of blocks that fills the memory runs to its last address" {
   set_time_limit(120s)
@@ -94,4 +94,16 @@ test "a tangle of loops that takes most of the memory meets short and long deadl
   image = assemble(program, each(Checks.outputs, Checks.loops), deadline)
   expect image.code.size > 50_000
   expect image.latency_bound() is :bounded(bound) and bound.cycles <= deadline
+}
+
+test "a program that fills the memory may restart from its last address" {
+  set_time_limit(120s)
+  program = with_exit(then_halt(adds(65_533) + [Operation.output(:r1)]), "start", :restart)
+  experiment = Experiment(assemble(program, :outputs), [], max_cycles: 200_000)
+  expect experiment.cost.instructions == 65_536 and experiment.outputs == [65_533, 65_533, 65_533]
+  expect assemble(program, :loops) fails :too_large(65_537)
+
+  // Skipping the restart wraps the counter round to the start, with nothing zeroed.
+  expect experiment.inject([Glitch { cycle: 65_535, fault: :skip }]).verdict
+    == :caught(Detection { trap: :wrong_signature, latency: 65_534 })
 }

@@ -1,5 +1,5 @@
-// Programs that several tests use. The random ones have tangled loops, empty blocks, blocks that
-// can't be reached and branches whose arms are the same.
+// Programs that several tests use. The random ones have tangled loops, restarts, empty blocks,
+// blocks that can't be reached and branches whose arms are the same.
 
 import arrive { Block, Condition, Exit, Operation, Register }
 import random { Rng }
@@ -112,9 +112,10 @@ fn any_exit(edit rng: Rng, registers: [Register], count: Int) -> Exit {
   taken = "b{rng.below(count)}"
   other = "b{rng.below(count)}"
   condition = any_condition(edit rng, registers)
-  match rng.below(8) {
+  match rng.below(9) {
     0 => :halt
     1 | 2 => :jump(taken)
+    3 => :restart
     else => :branch(condition, taken, other)
   }
 }

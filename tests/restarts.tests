@@ -1,8 +1,12 @@
 // Programs that restart themselves.
 
-import arrive { Block, Checks, Core, Experiment, Image, Operation, Register, assemble }
+import arrive {
+  Block, Bound, Checks, Core, Cutoff, Detection, Experiment, Glitch, Operation, Register, Trial,
+  assemble,
+}
 import ../demo/relay
-import ./programs { summing, with_exit }
+import ./bounds { expect_none_astray_past }
+import ./programs { Shape, deadlines, sample, summing, with_exit }
 
 const summing_again: List<Block> = with_exit(summing, "done", :restart)
 const only_restarts: List<Block> = [Block { name: "start", exit: :restart }]
@@ -11,8 +15,14 @@ fn under_each_policy(program: [Block], inputs: [u32]) -> Experiment {
   Experiment(assemble(program, each(Checks.all)), inputs, max_cycles: 10_000)
 }
 
-fn is_about_to_restart(core: Core) -> Bool {
-  core.state == :running and core.image.code[core.pc].opcode == :restart
+// Stops just before the next restart, and returns whether there is one.
+fn run_to_restart(edit core: Core) -> Bool {
+  while core.state == :running and core.cycles < 500 {
+    if core.image.code[core.pc].opcode == :restart { return true }
+    _ = core.step()
+  }
+
+  false
 }
 
 test "the summing program starts afresh for each input" {
@@ -24,7 +34,7 @@ test "a restart takes one cycle, and leaves a new core with the inputs that are 
   image = assemble(summing_again, each(Checks.all))
   inputs: List<u32> = [10, 3]
   var core = Core(image, inputs)
-  while not is_about_to_restart(core) and core.cycles < 10_000 { _ = core.step() }
+  expect run_to_restart(edit core)
 
   before = copy core
   expect core.step() is none and core.cycles == before.cycles + 1
@@ -82,4 +92,68 @@ test "a program that only restarts runs for all of `max_cycles`" {
   experiment = under_each_policy(only_restarts, [])
   expect experiment.outputs == [] and experiment.final_state == :running
   expect experiment.cost.cycles == 10_000
+}
+
+test "after a restart, any program runs as it would from power-on" (seed: u64, checks: Checks) {
+  drawn = sample(seed, each(Shape.all))
+  image = assemble(drawn.program, checks, each(deadlines))
+  var core = Core(image, drawn.inputs)
+  while run_to_restart(edit core) {
+    _ = core.step()
+    var restarted = copy core, fresh = Core(image, core.unread_inputs)
+    expect restarted.run(100) == fresh.run(100) and restarted.state == fresh.state
+    expect restarted.registers == fresh.registers and restarted.memory == fresh.memory
+    expect restarted.cycles == core.cycles + fresh.cycles
+  }
+}
+
+test "the listing shows a restart with its correction" {
+  image = assemble(only_restarts, :outputs)
+  expect image.listing() == "    0  00000000  restart, correct by 017e0c76\n"
+  expect image.correction_count() == 1
+}
+
+test "a restart closes a loop, and gets just the check that any other loop would" {
+  expect assemble(only_restarts, :outputs).latency_bound() == :unbounded(0)
+
+  (checks, deadline): (Checks, Int?) =
+    each((:loops, none), (:blocks, none), (:instructions, none), (:outputs, 2))
+  image = assemble(only_restarts, checks, deadline)
+  expect image.code.map(instruction => instruction.opcode) == [:check, :restart]
+  expect image.latency_bound() == :bounded(Bound { cycles: 2, route: [1, 0] })
+}
+
+test "a stray jump to a restart is caught by the next check" {
+  // That's 0 input, 1 check, 2 output, 3 check and 4 restart.
+  program = [Block { name: "echo", body: [:input(:r1), :output(:r1)], exit: :restart }]
+  experiment = Experiment(assemble(program), [7, 8, 9], max_cycles: 100)
+  expect experiment.inject([Glitch { cycle: 6, fault: :jump(4) }])
+    == Trial { verdict: :caught(Detection { trap: :wrong_signature, latency: 3 }), outputs: [7] }
+}
+
+test "no number of restarts puts a stray core back on course" {
+  program = [Block { name: "start", body: [:set(:r1, 1)], exit: :restart }]
+  experiment = Experiment(assemble(program, :outputs), [], max_cycles: 1000)
+  expect experiment.inject([Glitch { cycle: 0, fault: :skip }]).verdict
+    == :cut_short(Cutoff { limit: :max_cycles, cycles_astray: 1000 })
+
+  var core = Core(experiment.image)
+  core.disturb(:skip)
+  while run_to_restart(edit core) {
+    _ = core.step()
+    expect core.signature != experiment.image.signatures[0]
+  }
+}
+
+test "a relay that restarts catches every glitch within its bound" {
+  program = with_exit(relay.program, "trip", :restart)
+  image = assemble(program, each(Checks.all), each(deadlines))
+  experiment = Experiment(image, relay.readings(4) + relay.readings(4), max_cycles: 10_000)
+  expect experiment.outputs == [1, 0, 1, 0, 1, 0, 1, 0, 1, 0, 1]
+
+  skips = experiment.every_skip()
+  addresses = List.filled_by(image.code.size + 1, at => u16(at))
+  jumps = addresses.flat_map(at => skips.map(skip => Glitch { ..skip, fault: :jump(at) }))
+  cycles = if image.latency_bound() is :bounded(bound) { bound.cycles } else { 10_000 }
+  expect_none_astray_past(cycles, experiment, skips + jumps)
 }
