@@ -33,6 +33,43 @@ pub fn undisturbed_outputs_take_effect(image: Image, inputs: [u32], cycles: Size
   core.step() == value
 }
 
+// In one silent cycle, a restart leaves an undisturbed core just like a new one that's given the
+// inputs which are still unread.
+pub fn a_restart_is_a_power_on(image: Image, inputs: [u32], cycles: Size) -> Bool {
+  claim result
+
+  var core = Core(image, inputs)
+  _ = core.run(cycles)
+  if core.state != :running or core.image.code[core.pc].opcode != :restart { return true }
+  fresh = Core(image, core.unread_inputs)
+  core.step() is none and core.cycles == cycles + 1 and are_alike(core, fresh)
+}
+
+// So from then on it does what the new one would, for as long as they run.
+pub fn alike_cores_stay_alike(edit one: Core, edit other: Core, cycles: Size) -> Bool {
+  require one.image == other.image and are_alike(one, other)
+  claim result
+
+  for _ in 0..cycles {
+    invariant are_alike(one, other)
+
+    if one.step() != other.step() { return false }
+  }
+
+  are_alike(one, other)
+}
+
+// This leaves out only the counts of cycles and checks.
+fn are_alike(one: Core, other: Core) -> Bool {
+  one.state == other.state
+    and one.pc == other.pc
+    and one.signature == other.signature
+    and one.passed_check == other.passed_check
+    and one.registers == other.registers
+    and one.memory == other.memory
+    and one.unread_inputs == other.unread_inputs
+}
+
 // Whatever faults strike, a step only outputs if the step before it executed the check at the
 // address before it, and the signature was the one that's expected there.
 pub fn outputs_follow_their_checks(edit core: Core, faults: [Fault]) -> Bool {

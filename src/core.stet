@@ -236,6 +236,18 @@ pub inline fn Core.step(edit self) -> u32? {
     @history == old @history + [Snapshot { ..(old self).snapshot(), registers: @registers }]
   }
 
+  // A restart starts afresh and keeps running, whatever faults have struck. It reads no input.
+  claim if old @state == :running and @image.code.get(old @pc)?.opcode == :restart {
+    result is none
+      and @state == :running
+      and @pc == 0
+      and @passed_check is none
+      and @registers == [0; 16]
+      and @memory == [0; memory_words]
+      and @unread_inputs == old @unread_inputs
+      and @cycles == old @cycles + 1
+  }
+
   // After one fault, any check traps.
   claim if old @strays == :one and old @state == :running and (old self).is_at_check() {
     @state == :trapped(:wrong_signature)

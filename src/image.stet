@@ -42,10 +42,17 @@ pub spec fn is_well_formed(code: [Instruction]) -> Bool {
   code.size <= max_instructions
     and is_entrance(code, 0)
     and has_its_checks(code)
+    and restarts_go_to_the_start(code)
     and not code[code.size - 1].opcode.continues
     and every instruction in code {
       if instruction.opcode.jumps { is_entrance(code, instruction.target) }
     }
+}
+
+pub spec fn restarts_go_to_the_start(code: [Instruction]) -> Bool {
+  every instruction in code {
+    if instruction.opcode == :restart { instruction.target == 0 }
+  }
 }
 
 pub spec fn is_entrance(code: [Instruction], at: Int) -> Bool {

@@ -26,7 +26,8 @@ pub fn lay_out(blocks: [PlacedBlock], checks: Checks, deadline: Int? = none) -> 
 
   var code = List<Instruction>(), starts = List<Size>()
   for position, block in blocks {
-    invariant has_its_checks(code)
+    invariant has_its_checks(code) and restarts_name_the_first_block(code, starts)
+    invariant if position == 0 { code.is_empty() }
     invariant checks_in(code) <= most_checks(blocks[..position], checks)
     invariant if checks != :outputs { checks_its_backward_jumps(code, starts) }
     invariant every start in starts { start == code.size or is_entrance(code, start) }
@@ -82,9 +83,17 @@ spec fn leads_on(exit: Exit<u32>, position: Int) -> Bool {
 
 pub spec fn can_be_linked(code: [Instruction], starts: [Size]) -> Bool {
   has_its_checks(code)
+    and restarts_name_the_first_block(code, starts)
     and ends_its_run(code)
     and is_entrance(code, 0)
     and every start in starts { is_entrance(code, start) }
+}
+
+// `restarts_go_to_the_start`, for code that isn't linked yet.
+spec fn restarts_name_the_first_block(code: [Instruction], starts: [Size]) -> Bool {
+  (if starts.size > 0 { starts[0] == 0 }) and every instruction in code {
+    if instruction.opcode == :restart { instruction.operand == 0 }
+  }
 }
 
 spec fn ends_its_run(code: [Instruction]) -> Bool {
@@ -118,7 +127,7 @@ fn linked(instruction: Instruction, starts: [Size]) -> Instruction {
 }
 
 fn block_code(block: PlacedBlock, position: Size, checks: Checks) -> List<Instruction> {
-  claim has_its_checks(result)
+  claim has_its_checks(result) and restarts_name_the_first_block(result, [])
   claim falls_to(block.exit, position + 1) or ends_its_run(result)
   claim checks_in(result)
     <= most_in_body(block.body, checks) + most_at_exit(block.exit, position, checks)
