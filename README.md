@@ -84,6 +84,33 @@ adds no others, `:loops` one at the end of each block that closes a loop, `:bloc
 of each block, and `:instructions` one before each instruction. Where the same block has a check
 there already, it serves. Blocks never share one.
 
+## Restarting
+
+A block ends with `:jump`, `:branch`, `:halt` or `:restart`, which is a soft reset. With this as its
+last block, the program above outputs `[55, 6, 0, 10]` on the inputs 10, 3, 0 and 4, and then stops
+out of input:
+
+```stet
+Block { name: "done", body: [:output(:r3)], exit: :restart }
+```
+
+A restart is one instruction, `restart` in the listing, and takes one cycle. The core is then as it
+was at power-on, at the start of the first block with every register and every word of data zero.
+It keeps running, and outputs nothing. Any number of blocks may restart, the first among them, and a
+program needn't have a halt.
+
+The world outside doesn't restart. The next input is the first one not yet read, and the outputs so
+far stay in the results. Cycles and costs go on counting, and `max_cycles` covers the whole run.
+
+For checks and signatures, a restart is a jump to the first block:
+
+- It carries a correction, which brings a healthy core back to the first signature. A core that's
+  astray still has a wrong one afterward, so the next check traps, and no glitch is hidden.
+- It closes a loop, so every policy but `:outputs` puts a check before it, and the routes of a
+  latency bound go on through it.
+- Unlike a halt, it doesn't need that check. So a glitch that lands on a restart does zero the
+  registers and the data before it's caught.
+
 ## Meeting a deadline
 
 A sampled worst latency is no promise, but an image's latency bound is, and it takes no inputs and
@@ -137,9 +164,10 @@ take a cycle each. [src/blocks.stet](src/blocks.stet) lists the operations. An i
     scramble(x) = spread(spread(spread(x) * 0x045d9f3b) * 0x045d9f3b)
     spread(x)   = x ^ (x >> 16)
 
-A check's operand is the signature that it expects. A jump's or a branch's is its correction: one
-route into a join sets the signature there, and the others are corrected to match, at no cost in
-words or cycles. A branch that isn't taken folds in its inverted header and an operand of zero.
+A check's operand is the signature that it expects. A jump's, a branch's or a restart's is its
+correction: one route into a join sets the signature there, and the others are corrected to match,
+at no cost in words or cycles. A branch that isn't taken folds in its inverted header and an operand
+of zero.
 
 Only the program counter is protected. Glitches in data, such as one that makes a comparison come
 out wrong, are neither modeled nor caught.
@@ -160,6 +188,9 @@ that they're about.
 - A program never fails a check, and none of its outputs is held back. It only stops at a halt, at
   an input when there's none left, or at a load or store whose address is outside the data memory.
 - All routes into a join arrive with exactly the same signature.
+- A `restart` instruction takes one cycle and outputs nothing. From then on, step for step, the core
+  has the same outputs, state, address, signature, registers and data as a new one that's given the
+  inputs which were still unread. That a block's `:restart` becomes that instruction is only tested.
 
 **With one skip or stray jump** that moves the program counter
 - Nothing more is output, the core never halts normally, and any check that it reaches traps.
