@@ -66,7 +66,7 @@ test "different runs of ordinary instructions share a signature no more often th
   after_two = after_one.flat_map(signature => signatures_after(instructions, signature))
   signatures = after_one + after_two
 
-  // Random numbers would repeat about 37 times, give or take 6.
+  // Random numbers would repeat about 48 times, give or take 7.
   repeats = signatures.size - Set.of(signatures).size
   by_chance = (signatures.size * signatures.size / 2) >> 32
   expect repeats <= 2 * by_chance
