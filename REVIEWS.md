@@ -1,0 +1,47 @@
+# Reviews
+
+## 2027-01-08, after "Let a program restart itself"
+
+**No bug found.**
+
+### What was tried
+All of it went through a separate project that added the package as README.md says.
+
+- 12,000 random programs with restarts, empty blocks, odd names and edge constants, under every
+  policy, with deadlines from 2 to the largest Int. A model written afresh from README.md agreed on
+  the outputs, costs, bounds and routes, and on the verdicts of 240,000 single glitches and 72,000
+  runs of up to four. Every deadline was met, and each of the 27,087 added checks was needed.
+- A million short detours, by way of jumps, branches and restarts. Only those that ran the very same
+  instructions ended on a signature that some address expects.
+- A full memory of each operation, 16,000 restarts, 20,000 nested loops and 32,000 loops of one
+  block, which each assembled in under 30 ms. A chain of a million empty blocks took 0.3 s, and
+  500,000 branching blocks were refused as too large in under 2 s.
+- README.md's first example and the demo's table, which print what it says.
+
+### For the owner to decide
+README.md or NOTES.md allows each of these, but they could hurt a user.
+
+1. **A longer deadline can be refused where a shorter one fits.** Take a switch whose cases each
+   have a test (`:check`, `:set`, a branch) and an action (`:set`, a jump), and join in a block of
+   five adds, an output and a halt. With 1,000 cases under `:loops`, a deadline of 6 adds one check,
+   and 7 or 8 adds 1,001. With 12,000 cases, 6 gives 60,010 instructions, while 7 and 8 fail with
+   "the program needs 72010 instructions", though the image for 6 meets both. Should the assembler
+   try harder before it refuses, or spends that many checks?
+2. **A glitch can lose a trip with no trap, if the input then runs out.** Let the demo's relay
+   restart after "trip", under `:loops` with a deadline of 7. On four readings of 400 and three of
+   2500 it outputs [1, 0, 1]. With a jump to 5 at cycle 95 it outputs [1], so the breaker never
+   opens. An experiment says "cut short", but a `Core` just stops `:out_of_input`, which is also how
+   a healthy run of this program ends. Even a deadline of 2 leaves this open. Should a stray core
+   trap at an input?
+3. **A glitch that lands on a restart wipes the evidence.** In that run, a jump to 23 at cycle 95
+   traps at address 3, with the fault's readings gone from the registers and the data. Should a
+   restart need its check, as a halt does?
+4. **Under `:outputs` with no deadline, a glitch may never be caught.** With README.md's summing
+   program on the input 10, a skip at cycle 41 is still astray when 10,000 cycles run out.
+5. **A program's own crash is counted as a catch.** Three adds and then a load of word 256 trap with
+   no glitch. A skip at cycle 0 is "caught in 3 cycles", and a summary counts it with the real ones.
+6. **Two glitches can get a wrong value out.** In tests/switches.tests's switch with the codes 0, 2,
+   4 and 0x9050a232, on the input 2, jumps to 7 at cycle 3 and to 5 at cycle 5 output 999 in place of
+   102. It's reported as missed, and the last code had to be crafted.
+7. **Crafted constants make assembly slow.** 65,534 `:set`s, each chosen to spoil one seed, took
+   77 s. NOTES.md already accepts this.
