@@ -180,55 +180,53 @@ running the very same instructions from other addresses passes.
 
 ## What's proved
 
-These hold for every program that assembles, with or without a deadline, on any inputs. The rules
-about whole runs are stated in [proved.stet](proved.stet), and the others on the types and functions
-that they're about.
+These hold for every program that assembles, with or without restarts or a deadline, on any inputs.
+They're about the assembled code. That it does what your blocks say, such as restarting where a
+block has `:restart`, is only tested. The rules about whole runs are stated in
+[proved.stet](proved.stet), and the others on the types and functions that they're about.
 
 **With no faults**
 - A program never fails a check, and none of its outputs is held back. It only stops at a halt, at
   an input when there's none left, or at a load or store whose address is outside the data memory.
 - All routes into a join arrive with exactly the same signature.
-- A `restart` instruction takes one cycle and outputs nothing. From then on, step for step, the core
-  has the same outputs, state, address, signature, registers and data as a new one that's given the
-  inputs which were still unread. That a block's `:restart` becomes that instruction is only tested.
+- A restart takes one cycle and outputs nothing. From then on, the core does just what a new one
+  would on the inputs that are still unread, step for step.
 
 **With one skip or stray jump** that moves the program counter
 - Nothing more is output, the core never halts normally, and any check that it reaches traps.
-- With any policy but `:outputs`, it traps within the program's length plus two cycles, unless the
-  input runs out first.
-- If the image has a bound, it traps within that many cycles, unless the input runs out first.
-- With a deadline, under any policy, it traps within that many cycles, unless the input runs out
-  first. The search that chooses the checks isn't proved. Instead, every assembly with a deadline
-  checks the image's bound against it, and would panic if it were missed.
 - It's never reported as missed, by `inject` or by `inject_each`.
+- Unless the input runs out first, the core traps within each of these that applies:
+  - the deadline, under any policy
+  - the image's latency bound
+  - two cycles more than the image has instructions, under any policy but `:outputs`
 
-These rely on every address having its own signature. That's checked on every assembly, which starts
-again from another seed if two are the same. That an experiment reports these latencies is only
-tested.
+These rely on two things that are checked on every assembly. Each address must have its own
+signature, or the assembler signs the code again from another starting value. And the added checks
+must meet the deadline, or it panics, since the search that chooses them isn't proved.
 
 **With any number of faults**
 - `step`, `run` and `inject` return just the values of those outputs that ran straight after a
   passed check at the address before them. Those values may be wrong, if the faults cancel out.
-- `inject` reports no effect just when no glitch changed which instruction came next, and a miss
-  just when a check passed after one did. So a run that outputs anything after that, or halts
-  normally, is reported as missed.
+- `inject` reports no effect just when no glitch changed which instruction came next.
+- It reports a miss just when a check passed after a glitch had an effect. So a run that outputs
+  anything after that, or halts normally, is reported as missed.
 
-That `inject` makes its glitches strike at the right cycles is only tested.
+The rest of what an experiment reports is only tested: that each glitch really strikes, and at its
+cycle, whether it was caught or cut short, its latency, and when `inject_each` reports no effect.
 
 **Of the code and the reports**
-- With any policy but `:outputs`, no legal route goes backward without a check, so every loop has
-  one.
-- Without a deadline, a program has no more checks than the rules above add up to, taking a block to
-  close a loop if its exit goes backward in memory. That such an exit really closes a loop is only
-  tested, and so is that one check serves where a block needs two.
-- A bound's number is exact: no route is slower, and one that starts where its route does is that
-  slow. Every call checks its own working before it gives a number. The rest of the route is only
-  tested, and so is that there's a bound whenever every loop has a check.
+- With any policy but `:outputs`, every loop has a check.
+- Without a deadline, a program has no more checks than its outputs, halts, marked checks and policy
+  call for. This counts each block whose exit goes backward in memory as closing a loop. That it
+  really closes one is only tested, and so is that one check serves where a block needs two.
+- A latency bound is exactly the length of the slowest route, which is checked on every call before
+  a number is given. The route that comes with it is only tested, and so is that there's a bound
+  whenever every loop has a check.
 - A deadline below 2 is refused.
-- Every bit of an instruction's fields is in its word, and the word is folded in by the formula
-  above.
+- Every bit of an instruction's header and operand goes into the signature, by the formula above.
+  The one exception is the correction of a branch that isn't taken.
 - A summary has the right count of each kind of verdict, and the right total and worst latency.
-- A step never allocates.
+- A step never allocates memory.
 
 ## What's only tested
 
