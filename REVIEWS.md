@@ -45,3 +45,44 @@ README.md or NOTES.md allows each of these, but they could hurt a user.
    102. It's reported as missed, and the last code had to be crafted.
 7. **Crafted constants make assembly slow.** 65,534 `:set`s, each chosen to spoil one seed, took
    77 s. NOTES.md already accepts this.
+
+## 2027-01-08, a second look at the same code
+
+**No bug found.**
+
+### What was tried
+- The ticket's promise to programs with no restart, against the last commit before it. 30,000 images
+  gave the same listings, bounds, outputs, costs and verdicts, byte for byte. The best of 12 runs of
+  each benchmark was no slower.
+- Every way to join up to four blocks, with a few kinds of body and deadlines of 2 to 7, against a
+  plain search. That's 3.9 million programs, and those of four blocks had only `:outputs` and
+  `:loops`. Every bound was right, every deadline was met, and no added check was needless.
+- Every pair of jumps 1 to 12 cycles apart, under each policy, in short runs of the relay, the relay
+  that restarts and the summing program that restarts. None of the 12 million pairs was missed.
+- 4,608 full memories that repeat one operation between checks, or hold little but checks. None
+  needed more than 11 seeds, or 23 ms.
+- Glitches out of order at cycles up to 2^56, 6.6 million in one call, a million in one cycle, the
+  extreme seeds and negative deadlines. Random jumps are spread evenly, as promised.
+- The package in a user's project: in generated tests, in a release, in a development build, and
+  with 16 tasks sharing one experiment. Attempts to forge or edit an image, a core or an experiment
+  didn't compile. A JavaScript build compiles, but wasn't run.
+
+### For the owner to decide
+These come on top of the seven above. README.md or NOTES.md allows each, but they could hurt a user.
+
+8. **A longer deadline can double the time spent on checks.** Take README.md's summing program, with
+   ten adds before the output in "done", under `:loops` on the input 1000. With a deadline of 11,
+   checks take 1,003 of 5,017 cycles. With 12 they take 2,003 of 6,017, since the added check is now
+   inside the loop and not after it. Both images have four checks, and the one for 11 meets 12 too.
+   Should the assembler keep a check out of a loop where it can?
+9. **A block that can't be reached is dropped without a word.** In the demo's relay, let "decide"
+   name "close" by mistake for "trip". It assembles with no "trip", and on `readings(4)`, which ends
+   in a short circuit, it outputs seven 1s and never opens the breaker. Should `assemble` refuse
+   such a program, or say which blocks it left out?
+10. **A burst of noise outlasts the deadline.** Take the relay under `:loops` with a deadline of 7.
+    A skip at cycle 9 is caught in 7 cycles, but with a second skip at cycle 15 it takes 12. Only a
+    single glitch is promised. Should README.md warn that a second one can skip the check?
+11. **Experiments under `:outputs` can take minutes.** On the relay with `readings(10_000)`, every
+    skip takes 33 s in all, against 16 ms under `:loops`, and the time grows with the square of the
+    readings. With the benchmark's `max_cycles` of 2^40, gap 4's one skip takes 100 s, and is caught
+    after 17,179,869,185 cycles. Should a glitch's run have a limit of its own?
