@@ -7,7 +7,7 @@ import arrive {
 import random
 import ../demo/relay
 import ./bounds { expect_none_astray_past, plain_steps }
-import ./programs { Shape, adds, quiet_sample, sample, summing, then_halt }
+import ./programs { Shape, adds, quiet_sample, reached_blocks, sample, summing, then_halt }
 
 fn opcodes(image: Image) -> Text { image.code.map(each_one => each_one.opcode.name).join(" ") }
 
@@ -166,7 +166,9 @@ test "so does each program of three blocks that only branch and add" {
     exit: :branch(:equal(:r1, :r2), "b{each(0..3)}", "b{each(0..3)}"),
   })
 
-  for deadline in 2..=12 { expect_just_enough_checks(program, :outputs, deadline) }
+  for deadline in 2..=12 {
+    expect_just_enough_checks(reached_blocks(program), :outputs, deadline)
+  }
 }
 
 test "a program that meets its deadline already gets the same image" (seed: u64, checks: Checks) {

@@ -1,5 +1,5 @@
-// Programs that several tests use. The random ones have tangled loops, restarts, empty blocks,
-// blocks that can't be reached and branches whose arms are the same.
+// Programs that several tests use. The random ones have tangled loops, restarts, empty blocks
+// and branches whose arms are the same.
 
 import arrive { Block, Condition, Exit, Operation, Register }
 import random { Rng }
@@ -32,7 +32,10 @@ pub data Sample { program: List<Block>, inputs: List<u32> }
 // next, so it has long loops and long jumps, and it uses every register.
 pub type Shape = small | long
 
-pub fn sample(seed: u64, shape: Shape) -> Sample {
+pub fn sample(seed: u64, shape: Shape) -> Sample { pruned(rough_sample(seed, shape)) }
+
+// It may have blocks that can't be reached.
+pub fn rough_sample(seed: u64, shape: Shape) -> Sample {
   var rng = random.new(seed)
   count = 1 + rng.below(if shape == :small { 8 } else { 100 })
   sample_of(edit rng, shape, count)
@@ -41,7 +44,25 @@ pub fn sample(seed: u64, shape: Shape) -> Sample {
 // With a check before each instruction, it takes nearly all of the memory.
 pub fn huge_sample() -> Sample {
   var rng = random.new(1)
-  sample_of(edit rng, :long, 11_000)
+  pruned(sample_of(edit rng, :long, 11_000))
+}
+
+fn pruned(drawn: Sample) -> Sample { Sample { ..drawn, program: reached_blocks(drawn.program) } }
+
+// The blocks that the first leads to, in the order given.
+pub fn reached_blocks(program: [Block]) -> List<Block> {
+  exits = Map<Text, Exit>.of(program, block => (block.name, block.exit))
+  var seen = Set<Text>(), waiting: List<Text> = [program[0].name]
+  while waiting.pop() is some(name) {
+    if not seen.add(name) { continue }
+    match exits[name] {
+      :halt | :restart => {}
+      :jump(next) => waiting.push(next)
+      :branch(_, taken, other) => waiting += [taken, other]
+    }
+  }
+
+  program.filter(block => seen.has(block.name))
 }
 
 // Its loops mostly have no check of their own, since it has few outputs and marked checks.

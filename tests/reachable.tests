@@ -1,8 +1,9 @@
 // Programs with a block that can't be reached from the first.
 
-import arrive { Block, Checks, assemble }
+import arrive { Block, Checks, Instruction, Operation, assemble }
+import random
 import ../demo/relay
-import ./programs { adds, deadlines, with_exit }
+import ./programs { Shape, adds, deadlines, reached_blocks, rough_sample, with_exit }
 
 fn refusal(program: [Block], checks: Checks = :loops, deadline: Int? = none) -> Text? {
   _ = assemble(program, checks, deadline) catch e { return "{e}" }
@@ -44,4 +45,36 @@ test "both arms of a branch count as reached, whatever its condition" {
   ]
 
   expect assemble(program).code.count(instruction => instruction.opcode == :halt) == 2
+}
+
+// The constant of each `set` that some legal route comes to.
+fn constants_reached(code: [Instruction]) -> List<u32> {
+  var seen = Set<Int>(), waiting: List<Int> = [0]
+  while waiting.pop() is some(at) {
+    if not seen.add(at) { continue }
+    if code[at].opcode is not :halt | :jump | :restart { waiting.push(at + 1) }
+    if code[at].opcode is :jump | :branch_equal | :branch_less { waiting.push(code[at].target) }
+  }
+
+  seen.keys().filter(at => code[at].opcode == :set).map(at => code[at].operand).sorted()
+}
+
+test "any program gets all of its blocks, or is refused for the first that it can't reach" (
+  seed: u64,
+  checks: Checks,
+) {
+  var rng = random.stream(seed, 4), rough = rough_sample(seed, each(Shape.all)).program
+  rng.shuffle(edit rough[1..])
+  reached = reached_blocks(rough)
+  deadline = each(deadlines)
+  expect refusal(rough, checks, deadline)
+    == rough.first_where(block => not reached.has(block)).map(block => cut_off(block.name))
+
+  // Each block sets its own number, so that it can be found in the image.
+  numbered = List.filled_by(reached.size, at => {
+    Block { ..reached[at], body: [Operation.set(:r1, u32(at))] }
+  })
+
+  expect constants_reached(assemble(numbered, checks, deadline).code)
+    == List.filled_by(reached.size, at => u32(at))
 }
