@@ -25,15 +25,16 @@
     still unread. Its outputs so far stay, and its cycles and costs go on counting.
 16. A restart never hides a glitch. A core that's astray is still astray after one, so there rules 4
     and 11 to 13 outrank rule 15.
+17. Every block of a program that assembles is in its image, and can be reached.
 
 ## Other rules
-- The assembler chooses the order of the blocks in memory, and leaves out those that can't be reached.
+- The assembler chooses the order of the blocks in memory.
 - Registers and data start at zero. Arithmetic wraps, and so does a skip at the last of the 65,536 addresses.
 - A fault strikes between two instructions and takes no cycle. It does nothing to a core that has stopped.
 - Reading past the last input stops the core, and isn't a trap. An input needs no check before it, so a core that's astray may stop there just as a healthy one does.
 - If the input runs out in the last cycle that `max_cycles` allows, it's the input that cut the run short.
 - Glitches in the same cycle strike in the order given, and have no effect if they leave the counter where it was.
 - Programs from strangers aren't assembled, so it's accepted that crafted constants can make assembly slow.
-- A deadline below 2 is refused before anything else about the program is looked at.
+- A deadline below 2 is refused before anything else about the program is looked at. A block that can't be reached is refused after any mistake in the names, and before the size.
 - The size in a refusal as too large includes the deadline's checks, even if the program wouldn't fit without them. It counts those that the assembler chose, so with branches or loops a better choice by hand might fit.
 - A check that a deadline adds at the start of a block is on every route into that block.

@@ -57,7 +57,7 @@ Cut short doesn't mean safe: under `:outputs` with no deadline, a core may stay 
 
 | Call | What it does |
 |-|-|
-| `assemble(blocks, checks = :loops, deadline = none)` | Returns a signed `Image`, or fails if the deadline is below 2, there are no blocks, a name is repeated or unknown, or the code doesn't fit. |
+| `assemble(blocks, checks = :loops, deadline = none)` | Returns a signed `Image`, or fails if the deadline is below 2, there are no blocks, a name is repeated or unknown, a block can't be reached, or the code doesn't fit. |
 | `image.latency_bound()` | Gives the most cycles that a single glitch could go uncaught, and the slowest route. |
 | `image.listing()` | Shows each instruction and the signature expected there. They're also in `image.code` and `image.signatures`. |
 | `Core(image, inputs)` | A processor to drive yourself, with `step()`, `run(max_cycles)` and `disturb(fault)`. |
@@ -83,6 +83,9 @@ There's always a check before each output and halt, and wherever a block has `:c
 adds no others, `:loops` one at the end of each block that closes a loop, `:blocks` one at the end
 of each block, and `:instructions` one before each instruction. Where the same block has a check
 there already, it serves. Blocks never share one.
+
+Every block has to be reachable from the first, or `:unreachable_block` names the first in your list
+that isn't. The data is ignored, so both arms of a branch count as reached.
 
 ## Restarting
 
@@ -232,7 +235,8 @@ cycle, whether it was caught or cut short, its latency, and when `inject_each` r
 
 The random programs have up to 100 blocks. Single cases fill the memory, or run for 600,000 cycles.
 
-- That a valid program assembles, and that the others are refused.
+- That a valid program assembles, with every block in its image and reachable there, and that the
+  others are refused.
 - That the assembled code computes what its blocks say, against a plain interpreter of the blocks.
 - The rest of each verdict, with its latency or cycles astray, and the costs, against a plain
   processor that reads encoded words. Also that the outputs before a glitch are those of the

@@ -45,6 +45,7 @@ pub type ProgramError =
   | no_blocks
   | duplicate_block(Text)
   | unknown_block(Text)
+  | unreachable_block(Text)
   | too_large(Size)
   | deadline_too_short(Int)
 
@@ -54,6 +55,7 @@ ProgramError is Shown {
       :no_blocks => "a program needs at least one block"
       :duplicate_block(name) => "two blocks are named \"{name}\""
       :unknown_block(name) => "no block is named \"{name}\""
+      :unreachable_block(name) => "the block \"{name}\" can't be reached from the first"
       :too_large(size) =>
         "the program needs {size} instructions, and memory holds {max_instructions}"
       :deadline_too_short(cycles) =>
@@ -62,8 +64,8 @@ ProgramError is Shown {
   }
 }
 
-// Puts the blocks that can be reached in reverse postorder. Each then follows a block that leads to
-// it, and only a jump that closes a loop goes backward.
+// Puts the blocks in reverse postorder. Each then follows a block that leads to it, and only a jump
+// that closes a loop goes backward.
 pub fn place(blocks: [Block]) -> List<PlacedBlock> fails ProgramError {
   claim if succeeds { result.size > 0 and stay_inside(result) }
 
@@ -83,12 +85,11 @@ pub fn place(blocks: [Block]) -> List<PlacedBlock> fails ProgramError {
     positions[index] = u32(position)
   }
 
+  if positions.find(none) is some(index) { fail :unreachable_block(blocks[index].name) }
+
   order.map(index => PlacedBlock {
     body: blocks[index].body,
-    exit: relabeled(
-      exits[index],
-      target => positions[target] else panic("a reachable block is placed"),
-    ),
+    exit: relabeled(exits[index], target => positions[target] else panic("every block is placed")),
   })
 }
 

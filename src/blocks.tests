@@ -60,9 +60,9 @@ test "in any program, an exit that goes backward closes a loop" (seed: u64) {
   }
 }
 
-test "a block that no route reaches is left out" {
+test "a block that no route reaches is refused" {
   blocks = [Block { name: "start", exit: :halt }, Block { name: "spare", exit: :jump("start") }]
-  expect placed_exits(blocks) == [:halt]
+  expect place(blocks) fails :unreachable_block("spare")
 }
 
 test "a mistake in the names is refused, even where no route reaches it" {
