@@ -1,29 +1,11 @@
 // Pairs of stray jumps in a switch, whose cases differ only in small constants and nearby
 // addresses.
 
-import arrive { Block, Core, Detection, Experiment, Glitch, Trial, assemble }
+import arrive { Core, Detection, Experiment, Glitch, Trial, assemble }
+import ./programs { ordinary_switch }
 
-// It outputs 100 more than its input if that's one of the codes, and otherwise 999.
 fn switch(codes: [u32], input: u32) -> Experiment {
-  tests = codes.map(code => "is {code}") + ["unknown"]
-  var program: List<Block> = [Block { name: "start", body: [:input(:r1)], exit: :jump(tests[0]) }]
-  for index, code in codes {
-    program += [
-      Block {
-        name: tests[index],
-        body: [:set(:r2, code)],
-        exit: :branch(:equal(:r1, :r2), "do {code}", tests[index + 1]),
-      },
-      Block { name: "do {code}", body: [:set(:r3, 100 + code)], exit: :jump("done") },
-    ]
-  }
-
-  program += [
-    Block { name: "unknown", body: [:set(:r3, 999)], exit: :jump("done") },
-    Block { name: "done", body: [:output(:r3)], exit: :halt },
-  ]
-
-  Experiment(assemble(program, :loops), [input], max_cycles: 100)
+  Experiment(assemble(ordinary_switch(codes), :loops), [input], max_cycles: 100)
 }
 
 fn jump(cycle: Size, to: Size) -> Glitch { Glitch { cycle, fault: :jump(u16(to)) } }
