@@ -1,6 +1,7 @@
 // Where a deadline's checks go, in programs with joins and loops.
 
-import arrive { Block, Exit, Operation, assemble }
+import arrive { Block, Checks, Exit, Operation, assemble }
+import random { Rng }
 import ./programs { adds, ordinary_switch, starting_with }
 
 // Each case has a marked check, and they all join in a block that has five adds and an output.
@@ -43,4 +44,43 @@ test "ten switches in a row need one check each" {
 test "an ordinary switch needs one check among its tests, and one at its join" {
   program = starting_with(ordinary_switch(codes(16)), "done", adds(20))
   expect assemble(program, deadline: each(21..=29)).check_count() <= 4
+}
+
+// Its arms have any lengths, and it goes on to the next switch after its join.
+fn any_switch(edit rng: Rng, number: Int, exit: Exit) -> List<Block> {
+  var program = checked_switch("{number}", 2 + rng.below(30), exit)
+  is_marked = rng.chance(0.5)
+  for edit block in program {
+    if not is_marked {
+      block.body.retain(operation => operation is not :check | :output(_))
+    }
+
+    block.body = adds(rng.below(if block.name.ends_with("join") { 30 } else { 4 })) + block.body
+  }
+
+  program
+}
+
+test "no row of switches gets more checks than it would with one marked at each join" (
+  seed: u64,
+  checks: Checks,
+) {
+  set_time_limit(120s)
+  var rng = random.new(seed), program = List<Block>()
+  count = 1 + rng.below(3)
+  end: Exit = if checks != :outputs and rng.chance(0.5) { :restart } else { :halt }
+  for at in 0..count {
+    program += any_switch(
+      edit rng,
+      at,
+      if at + 1 == count { end } else { :jump("{at + 1} test 0") },
+    )
+  }
+
+  var by_hand = copy program
+  for at in 0..count { by_hand = starting_with(by_hand, "{at} join", [:check]) }
+  for deadline in 2..=45 {
+    expect assemble(program, checks, deadline).check_count()
+      <= assemble(by_hand, checks, deadline).check_count()
+  }
 }
