@@ -155,6 +155,17 @@ The policy's and the marked ones stay, and count toward it.
 - Any deadline of 2 or more can be met, memory allowing, and a smaller one fails with
   `:deadline_too_short`. If the checks don't fit, the size in `:too_large` includes them.
 
+To choose the checks, the assembler compares two plans:
+
+1. Working backward, put each check as far ahead of the next as the deadline allows.
+2. Start with a check wherever routes join, add the rest in the same way, and then, working forward,
+   drop each that's needless.
+
+Each part of the program that checks cut off from the rest takes the second plan if that has fewer
+checks. So one check at a join can serve in place of one on each route. The limit is that no other
+plan is tried, and that the second starts with no check on a loop that has none of its own, as under
+`:outputs`. If you know a better place, mark it with `:check`.
+
 ## The processor
 
 It has 16 registers and 256 words of data, all of 32 bits, and room for 65,536 instructions, which

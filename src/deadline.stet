@@ -49,12 +49,70 @@ type Arrival =
 
 // Whether each instruction needs a check before it.
 //
-// A depth-first search decides each one once, and only adds a check if leaving it out would close a
-// loop or miss the deadline along instructions that were already left without one. Those never get
-// one later, so no check becomes needless, and the time is linear whatever the deadline.
+// The plain search puts each check as early as it can, which may be on every route into a join. So
+// a second choice starts from checks at the joins. Parts of the code that no stray route connects
+// don't affect each other, so each takes the choice that's better for it.
 fn wanted_checks(routes: Graph, deadline: Int) -> List<Bool> {
-  var arrivals = List.filled_by(routes.node_count, at => {
-    if routes.successors(at).is_empty() { Arrival.caught_within(1) } else { Arrival.undecided }
+  var is_wanted = has_check(search(routes, List.filled(routes.node_count, false), deadline))
+  second = checks_favoring(favored_places(routes), routes, deadline)
+  parts = routes.connected_components()
+  for part in 0..parts.count {
+    members = parts.members(part)
+    if members.count(at => second[at]) < members.count(at => is_wanted[at]) {
+      for at in members { is_wanted[at] = second[at] }
+    }
+  }
+
+  is_wanted
+}
+
+fn has_check(arrivals: [Arrival]) -> List<Bool> { arrivals.map(arrival => arrival == :added_check) }
+
+// Whether routes join at each instruction. It leaves out those on a loop with no check, where one
+// pass couldn't tell whether a check is needless.
+fn favored_places(routes: Graph) -> List<Bool> {
+  sources = routes.reversed()
+  unchecked_loops = routes.cycles()
+  List.filled_by(routes.node_count, at => {
+    // One way into a loop and one way back don't make a join.
+    ahead = sources.successors(at).count(from => from < at)
+    is_join = ahead >= 2 or sources.successors(at).size - ahead >= 2
+    is_join and unchecked_loops[at] is none
+  })
+}
+
+// Puts a check at each favored place, adds the others that are needed, and then goes forward,
+// dropping each favored one that's needless. That only lengthens routes, so the rest stay needed.
+fn checks_favoring(is_favored: [Bool], routes: Graph, deadline: Int) -> List<Bool> {
+  arrivals = search(routes, is_favored, deadline)
+  var is_wanted = has_check(arrivals)
+
+  // These have no loop, so each instruction has its turn after all that lead to it.
+  open_routes = routes.filter_edges((_, to) => is_favored[to.target] or not is_wanted[to.target])
+  var cycles_to = List.filled(routes.node_count, 0)
+  for at in reverse successors_first(open_routes) {
+    if is_favored[at] {
+      onward = cycles_from(at, routes, arrivals) else panic("a favored place is on no loop")
+      if cycles_to[at] + onward <= deadline { is_wanted[at] = false }
+    }
+
+    so_far = if is_wanted[at] { 1 } else { cycles_to[at] + 1 }
+    for next in open_routes.successors(at) { cycles_to[next] = max(cycles_to[next], so_far) }
+  }
+
+  is_wanted
+}
+
+// Meets the deadline, given a check before each instruction that `is_given` marks.
+//
+// A depth-first search decides each of the others once, and only adds a check if leaving it out
+// would close a loop or miss the deadline along instructions that were already left without one.
+// Those never get one later, so no such check becomes needless, and the time is linear whatever the
+// deadline.
+fn search(routes: Graph, is_given: [Bool], deadline: Int) -> List<Arrival> {
+  var arrivals: List<Arrival> = List.filled_by(routes.node_count, at => {
+    if routes.successors(at).is_empty() { return :caught_within(1) }
+    if is_given[at] { :added_check } else { :undecided }
   })
 
   // If a branch's quicker arm were followed first, it could use up the time that the slower needs.
@@ -67,7 +125,7 @@ fn wanted_checks(routes: Graph, deadline: Int) -> List<Bool> {
     search_from(landing, slowest_first, edit arrivals, deadline)
   }
 
-  arrivals.map(arrival => arrival == :added_check)
+  arrivals
 }
 
 // Follows a core that has landed here, and decides each instruction that it could come to. A check
