@@ -1,8 +1,8 @@
 // Where a deadline's checks go, in programs with joins and loops.
 
-import arrive { Block, Checks, Exit, Operation, assemble }
+import arrive { Block, Checks, Exit, Experiment, Operation, assemble }
 import random { Rng }
-import ./programs { adds, ordinary_switch, starting_with }
+import ./programs { adds, ordinary_switch, starting_with, summing, with_exit }
 
 // Each case has a marked check, and they all join in a block that has five adds and an output.
 fn checked_switch(name: Str, cases: Size, exit: Exit) -> List<Block> {
@@ -83,4 +83,11 @@ test "no row of switches gets more checks than it would with one marked at each 
     expect assemble(program, checks, deadline).check_count()
       <= assemble(by_hand, checks, deadline).check_count()
   }
+}
+
+test "a check that can go after the summing program's loop does" {
+  (exit, cycles): (Exit, Int) = each((:halt, 5017), (:restart, 5018))
+  program = with_exit(starting_with(summing, "done", adds(10)), "done", exit)
+  cost = Experiment(assemble(program, deadline: each(11, 12)), [1000], max_cycles: 10_000).cost
+  expect (cost.check_cycles, cost.cycles) == (1003, cycles)
 }
