@@ -158,13 +158,16 @@ The policy's and the marked ones stay, and count toward it.
 To choose the checks, the assembler compares two plans:
 
 1. Working backward, put each check as far ahead of the next as the deadline allows.
-2. Start with a check wherever routes join, add the rest in the same way, and then, working forward,
-   drop each that's needless.
+2. Start with a check wherever routes join or leave a loop, add the rest in the same way, and then,
+   working forward, drop each that's needless. One way into a loop and one way back aren't a join.
 
-Each part of the program that checks cut off from the rest takes the second plan if that has fewer
-checks. So one check at a join can serve in place of one on each route. The limit is that no other
-plan is tried, and that the second starts with no check on a loop that has none of its own, as under
-`:outputs`. If you know a better place, mark it with `:check`.
+Each part of the program that checks cut off from the rest takes the second plan if that has no more
+checks, and they would run less often, supposing that every loop makes ten trips. So one check at a
+join can serve in place of one on each route, and one after a loop in place of one inside it.
+
+The limit is that no other plan is tried, and a check is never added just to save time. Loops that
+go back to the same instruction count as one, and a join on a loop with no check of its own, as
+under `:outputs`, isn't favored. If you know a better place, mark it with `:check`.
 
 ## The processor
 

@@ -4,6 +4,7 @@ import graph { Graph }
 import ./instruction { Instruction }
 import ./layout { can_be_linked, checks_its_backward_jumps }
 import ./latency { latencies_in, stray_routes, successors_first }
+import ./nesting { loop_depths }
 
 // The code isn't linked yet, so it may be too large for the memory. A jump's operand is an index
 // into `starts`, which are moved to match the code.
@@ -14,7 +15,8 @@ pub fn meet_deadline(edit code: List<Instruction>, edit starts: List<Size>, dead
     checks_its_backward_jumps(code, starts)
   }
 
-  is_wanted = wanted_checks(stray_routes(code, jump => starts[jump.operand]), deadline)
+  routes = stray_routes(code, jump => starts[jump.operand])
+  is_wanted = wanted_checks(routes, loop_depths(code, jump => starts[jump.operand]), deadline)
 
   var checked = List<Instruction>(), entrances = List<Size>()
   spec var origins: [Int] = []
@@ -49,16 +51,19 @@ type Arrival =
 
 // Whether each instruction needs a check before it.
 //
-// The plain search puts each check as early as it can, which may be on every route into a join. So
-// a second choice starts from checks at the joins. Parts of the code that no stray route connects
-// don't affect each other, so each takes the choice that's better for it.
-fn wanted_checks(routes: Graph, deadline: Int) -> List<Bool> {
+// The plain search puts each check as early as it can, which may be on every route into a join, or
+// inside a loop. So a second plan starts from checks at the joins and the loops' exits. Parts of
+// the code that no stray route connects don't affect each other, so each takes the plan that suits
+// it.
+fn wanted_checks(routes: Graph, depths: [Int], deadline: Int) -> List<Bool> {
   var is_wanted = has_check(search(routes, List.filled(routes.node_count, false), deadline))
-  second = checks_favoring(favored_places(routes), routes, deadline)
+  second = checks_favoring(favored_places(routes, depths), routes, deadline)
   parts = routes.connected_components()
   for part in 0..parts.count {
     members = parts.members(part)
-    if members.count(at => second[at]) < members.count(at => is_wanted[at]) {
+    (cost, count) = cost_and_count(members, is_wanted, depths)
+    (second_cost, second_count) = cost_and_count(members, second, depths)
+    if second_count <= count and (second_cost, second_count) < (cost, count) {
       for at in members { is_wanted[at] = second[at] }
     }
   }
@@ -66,18 +71,29 @@ fn wanted_checks(routes: Graph, deadline: Int) -> List<Bool> {
   is_wanted
 }
 
+// Trips depend on the data, so this is a guess.
+const trips_per_loop = 10.0
+
+// The cost is how often a plan's checks at these places would run. It's infinite in a nest of
+// hundreds of loops, and there the count decides.
+fn cost_and_count(places: [u32], is_wanted: [Bool], depths: [Int]) -> (F64, Int) {
+  checks = places.filter(at => is_wanted[at])
+  (checks.sum(at => trips_per_loop.pow(F64(depths[at]))), checks.size)
+}
+
 fn has_check(arrivals: [Arrival]) -> List<Bool> { arrivals.map(arrival => arrival == :added_check) }
 
-// Whether routes join at each instruction. It leaves out those on a loop with no check, where one
-// pass couldn't tell whether a check is needless.
-fn favored_places(routes: Graph) -> List<Bool> {
+// Whether routes join at each instruction, or one comes there out of a loop. It leaves out those on
+// a loop with no check, where one pass couldn't tell whether a check is needless.
+fn favored_places(routes: Graph, depths: [Int]) -> List<Bool> {
   sources = routes.reversed()
   unchecked_loops = routes.cycles()
   List.filled_by(routes.node_count, at => {
     // One way into a loop and one way back don't make a join.
     ahead = sources.successors(at).count(from => from < at)
     is_join = ahead >= 2 or sources.successors(at).size - ahead >= 2
-    is_join and unchecked_loops[at] is none
+    is_exit = sources.successors(at).any(from => depths[from] > depths[at])
+    (is_join or is_exit) and unchecked_loops[at] is none
   })
 }
 

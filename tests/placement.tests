@@ -1,6 +1,6 @@
 // Where a deadline's checks go, in programs with joins and loops.
 
-import arrive { Block, Checks, Exit, Experiment, Operation, Register, assemble }
+import arrive { Block, Checks, Exit, Experiment, Image, Operation, Register, assemble }
 import random { Rng }
 import ./programs { adds, ordinary_switch, starting_with, summing, with_exit }
 
@@ -92,18 +92,22 @@ test "a check that can go after the summing program's loop does" {
   expect (cost.check_cycles, cost.cycles) == (1003, cycles)
 }
 
-// Loops that each count to three, one inside the next. Each may be tested at its top or its bottom,
-// by either arm of a branch, and all but the innermost have a few adds after the loop inside them.
-fn any_nest(edit rng: Rng, depth: Size, exit: Exit) -> List<Block> {
-  var program: List<Block> = [Block { name: "start", body: [:input(:r2)], exit: :jump("enter 0") }]
+// Loops one inside the next. The one at `measured` counts to the input, and the others to three.
+// Each may be tested at its top or its bottom, and by either arm of a branch.
+fn any_nest(edit rng: Rng, depth: Size, measured: Int, exit: Exit) -> List<Block> {
+  var program: List<Block> = [
+    Block { name: "start", body: [:input(:r2), :set(:r0, 3)], exit: :jump("enter 0") },
+  ]
+
   for level in 0..depth {
     counter = Register.all[3 + level]
+    limit: Register = if level == measured { :r2 } else { :r0 }
     (top, test, inside, after) = ("top {level}", "test {level}", "inside {level}", "after {level}")
     is_tested_first = rng.chance(0.5)
     decision: Exit = if rng.chance(0.5) {
-      :branch(:equal(counter, :r2), after, top)
+      :branch(:equal(counter, limit), after, top)
     } else {
-      :branch(:less(counter, :r2), top, after)
+      :branch(:less(counter, limit), top, after)
     }
 
     program += [
@@ -126,23 +130,27 @@ fn any_nest(edit rng: Rng, depth: Size, exit: Exit) -> List<Block> {
   program
 }
 
-test "checks after a loop take no more time than as many would with one marked at its exit" (
-  seed: u64,
-) {
+fn checks_for_one_more_trip(image: Image) -> Int {
+  Experiment(image, [3], max_cycles: 10_000).cost.check_cycles
+    - Experiment(image, [2], max_cycles: 10_000).cost.check_cycles
+}
+
+test "no check goes in a loop if as few would do with one marked at its exit" (seed: u64) {
   set_time_limit(120s)
   var rng = random.new(seed)
   depth = 1 + rng.below(3)
-  after = "after {rng.below(depth)}"
-  nest = any_nest(edit rng, depth, each(:halt, :restart, :jump("start")))
+  measured = rng.below(depth)
+  after = "after {measured}"
+  nest = any_nest(edit rng, depth, measured, each(:halt, :restart, :jump("start")))
   program = starting_with(nest, after, adds(10 + rng.below(60)))
   by_hand = starting_with(program, after, [:check])
 
   // With these deadlines, only the long run of adds calls for checks.
   :bounded(bound) = assemble(nest).latency_bound() else panic("each loop has a check")
   for deadline in bound.cycles + 1..=80 {
-    chosen = Experiment(assemble(program, :loops, deadline), [3], max_cycles: 10_000).cost
-    marked = Experiment(assemble(by_hand, :loops, deadline), [3], max_cycles: 10_000).cost
-    expect chosen.checks <= marked.checks
-    if chosen.checks == marked.checks { expect chosen.check_cycles <= marked.check_cycles }
+    (chosen, marked) = (assemble(program, :loops, deadline), assemble(by_hand, :loops, deadline))
+    if marked.check_count() <= chosen.check_count() {
+      expect checks_for_one_more_trip(chosen) <= checks_for_one_more_trip(marked)
+    }
   }
 }
