@@ -26,6 +26,7 @@
 16. A restart never hides a glitch. A core that's astray is still astray after one, so there rules 4
     and 11 to 13 outrank rule 15.
 17. Every block of a program that assembles is in its image, and can be reached.
+18. No program gets more checks than README.md's first plan has, which was once the only one.
 
 ## Other rules
 - The assembler chooses the order of the blocks in memory.

@@ -260,6 +260,8 @@ The random programs have up to 100 blocks. Single cases fill the memory, or run 
 - A bound's route, and the address that's given where there's no bound, against a plain search.
 - That every deadline of 2 or more is met, by added checks alone, that none of those is needless,
   that a straight line gets the fewest, and that the size in a refusal includes them.
+- That no program gets more checks than the first plan has, that random switches get no more than
+  with one marked at each join, and that random nests keep them out of a loop where they can.
 - That `:instructions` catches a stray jump within two cycles, unless the input or `max_cycles` runs
   out first.
 - That ordinary instructions cancel no more often than chance, and that no pair of jumps gets a

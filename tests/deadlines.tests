@@ -138,7 +138,7 @@ fn misses(code: [Instruction], deadline: Int, left_out: Int? = none) -> Bool {
   not places.is_empty()
 }
 
-fn expect_just_enough_checks(program: [Block], checks: Checks, deadline: Int) {
+pub fn expect_just_enough_checks(program: [Block], checks: Checks, deadline: Int) {
   code = assemble(program, checks, deadline).code
   expect not misses(code, deadline)
   for at in added_checks(assemble(program, checks).code, code) {

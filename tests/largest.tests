@@ -96,6 +96,26 @@ test "a tangle of loops that takes most of the memory meets short and long deadl
   expect image.latency_bound() is :bounded(bound) and bound.cycles <= deadline
 }
 
+test "a nest of loops that takes most of the memory meets short and long deadlines" {
+  set_time_limit(120s)
+  depth = 15_000
+  tops = List.filled_by(depth, level => Block {
+    name: "top {level}",
+    body: adds(1),
+    exit: :jump(if level + 1 == depth { "end {level}" } else { "top {level + 1}" }),
+  })
+
+  ends = List.filled_by(depth, level => Block {
+    name: "end {level}",
+    exit: :branch(:equal(:r1, :r2), "top {level}", "end {level - 1}"),
+  })
+
+  program = tops + ends + [Block { name: "end -1", exit: :halt }]
+  deadline = each(3, 1000)
+  image = assemble(program, each(Checks.outputs, Checks.loops), deadline)
+  expect image.latency_bound() is :bounded(bound) and bound.cycles <= deadline
+}
+
 test "a program that fills the memory may restart from its last address" {
   set_time_limit(120s)
   program = with_exit(then_halt(adds(65_533) + [Operation.output(:r1)]), "start", :restart)

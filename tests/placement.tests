@@ -2,6 +2,7 @@
 
 import arrive { Block, Checks, Exit, Experiment, Image, Operation, Register, assemble }
 import random { Rng }
+import ./deadlines { expect_just_enough_checks }
 import ./programs { adds, ordinary_switch, starting_with, summing, with_exit }
 
 // Each case has a marked check, and they all join in a block that has five adds and an output.
@@ -153,4 +154,16 @@ test "no check goes in a loop if as few would do with one marked at its exit" (s
       expect checks_for_one_more_trip(chosen) <= checks_for_one_more_trip(marked)
     }
   }
+}
+
+// The second plan seldom wins in other random programs.
+test "switches and nests meet their deadlines, and need each added check" (seed: u64) {
+  set_time_limit(120s)
+  var rng = random.new(seed)
+  depth = 1 + rng.below(3)
+  nest = any_nest(edit rng, depth, 0, :jump("0 test 0"))
+  program = starting_with(nest, "after {rng.below(depth)}", adds(rng.below(30)))
+    + any_switch(edit rng, 0, if rng.chance(0.5) { :halt } else { :restart })
+  deadline = 2 + rng.below(30)
+  for checks in Checks.all { expect_just_enough_checks(program, checks, deadline) }
 }

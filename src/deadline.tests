@@ -1,0 +1,33 @@
+import ../arrive { Block, Checks, assemble }
+import ../tests/programs { Shape, quiet_sample }
+
+// How many checks the first plan adds by itself.
+fn plain_count(program: [Block], checks: Checks, deadline: Int) -> Int {
+  routes = stray_routes(assemble(program, checks).code, jump => Int(jump.target))
+  search(routes, List.filled(routes.node_count, false), deadline)
+    .count(arrival => arrival == :added_check)
+}
+
+test "no program gets more checks than the first plan has" (seed: u64, checks: Checks) {
+  set_time_limit(120s)
+  program = quiet_sample(seed, each(Shape.all)).program
+  before = assemble(program, checks).check_count()
+  for deadline in 2..=20 {
+    expect assemble(program, checks, deadline).check_count()
+      <= before + plain_count(program, checks, deadline)
+  }
+}
+
+// The totals are those of the assembler when it had no second plan, which later ones mustn't
+// exceed.
+test "the first plan adds as many checks as it always has" {
+  set_time_limit(120s)
+  (checks, expected): (Checks, Int) = each((:outputs, 4404), (:loops, 3293))
+  var total = 0
+  for seed in 0..50 {
+    program = quiet_sample(u64(seed), :long).program
+    for deadline in [3, 7, 20] { total += plain_count(program, checks, deadline) }
+  }
+
+  expect total == expected
+}
