@@ -12,7 +12,7 @@ pub data Glitch { cycle: Size, fault: Fault }
 pub data Detection { trap: Trap, latency: Int }
 
 // What ran out.
-pub type Limit = input | max_cycles
+pub type Limit = input | max_cycles | max_astray
 
 // The cycles are counted as a latency is, so they include one that found no input.
 pub data Cutoff { limit: Limit, cycles_astray: Int }
@@ -35,7 +35,7 @@ Verdict is Shown {
       :missed(state) => "missed ({state})"
       :caught(found) => "caught in {cycles_text(found.latency)} ({found.trap})"
       :cut_short(cutoff) => {
-        limit = if cutoff.limit == :input { "the input" } else { "max_cycles" }
+        limit = if cutoff.limit == :input { "the input" } else { cutoff.limit.name }
         "cut short by {limit} after {cycles_text(cutoff.cycles_astray)}"
       }
     }
@@ -53,6 +53,7 @@ pub type Experiment {
   pub readonly image: Image,
   pub readonly inputs: List<u32>,
   pub readonly max_cycles: CycleLimit,
+  pub readonly max_astray: CycleLimit?,
   pub readonly outputs: List<u32>,
   pub readonly final_state: State,
   pub readonly cost: Cost,
@@ -64,6 +65,7 @@ pub fn Experiment.new(
   take image: Image,
   take inputs: List<u32>,
   max_cycles: CycleLimit,
+  max_astray: CycleLimit? = none,
 ) -> Experiment {
   var core = Core(image, inputs)
   outputs = core.run(max_cycles)
@@ -76,7 +78,7 @@ pub fn Experiment.new(
     check_cycles: core.check_cycles,
   }
 
-  Experiment { image, inputs, max_cycles, outputs, final_state, cost }
+  Experiment { image, inputs, max_cycles, max_astray, outputs, final_state, cost }
 }
 
 // A skip of each instruction that the undisturbed run executes.

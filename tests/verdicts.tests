@@ -3,6 +3,7 @@
 import arrive {
   Block, Checks, Cutoff, CycleLimit, Detection, Experiment, Glitch, Summary, Trial, assemble,
 }
+import ../demo/relay
 import ./programs { summing }
 
 fn sum_to(last: u32, checks: Checks) -> Experiment {
@@ -10,7 +11,11 @@ fn sum_to(last: u32, checks: Checks) -> Experiment {
 }
 
 // It assembles to 0 add_constant, 1 add_constant, 2 check, 3 output, 4 input, 5 check and 6 halt.
-fn small(inputs: [u32], max_cycles: CycleLimit = 100) -> Experiment {
+fn small(
+  inputs: [u32],
+  max_cycles: CycleLimit = 100,
+  max_astray: CycleLimit? = none,
+) -> Experiment {
   program = [
     Block {
       name: "start",
@@ -19,7 +24,7 @@ fn small(inputs: [u32], max_cycles: CycleLimit = 100) -> Experiment {
     },
   ]
 
-  Experiment(assemble(program), inputs, max_cycles)
+  Experiment(assemble(program), inputs, max_cycles, max_astray)
 }
 
 // These cancel out, since they run the second addition twice in place of each one once.
@@ -74,4 +79,42 @@ test "a check that passed just before the glitch doesn't make it a miss" {
 test "an input that runs out in the very last cycle is what cuts the run short" {
   expect small([], max_cycles: 1).inject([Glitch { cycle: 0, fault: :jump(4) }]).verdict
     == :cut_short(Cutoff { limit: :input, cycles_astray: 1 })
+}
+
+test "`max_astray` ends a run that would take billions of cycles" {
+  (max_cycles, limit) = each((1 << 40, "max_astray"), (1042, "max_astray"), (1041, "max_cycles"))
+  experiment = Experiment(assemble(summing, :outputs), [10], max_cycles, max_astray: 1000)
+  skip = Glitch { cycle: 41, fault: :skip }
+  verdict = experiment.inject([skip]).verdict
+  expect "{verdict}" == "cut short by {limit} after 1,000 cycles"
+  expect experiment.inject_each([skip]) == [verdict]
+}
+
+test "`max_astray` leaves the undisturbed run alone, and yields to the input" {
+  experiment = Experiment(assemble(summing), [10], max_cycles: 1 << 40, max_astray: 1)
+  expect experiment.outputs == [55] and experiment.cost == sum_to(10, :loops).cost
+  expect experiment.inject([]) == Trial { verdict: :no_effect, outputs: [55] }
+  expect experiment.inject([Glitch { cycle: 5, fault: :jump(0) }]).verdict
+    == :cut_short(Cutoff { limit: :input, cycles_astray: 1 })
+}
+
+test "`max_astray` keeps every skip of a long run cheap" {
+  set_time_limit(120s)
+  image = assemble(relay.program, :outputs)
+  experiment = Experiment(image, relay.readings(10_000), max_cycles: 1_000_000, max_astray: 100)
+  summary = Summary.of(experiment.inject_each(experiment.every_skip()))
+  expect experiment.cost.cycles == 110_040
+  expect (summary.caught, summary.worst_latency, summary.cut_short) == (10_100, 100, 99_940)
+}
+
+test "what happens in the last cycle of `max_astray` counts, and nothing after it does" {
+  expect small([7], max_astray: 2).inject(pair)
+    == Trial { verdict: :cut_short(Cutoff { limit: :max_astray, cycles_astray: 2 }), outputs: [] }
+  expect small([7], max_astray: 3).inject(pair) == Trial { verdict: :missed(:running), outputs: [] }
+  expect small([7], max_astray: 4).inject(pair + [Glitch { cycle: each(4, 5), fault: :skip }])
+    == Trial { verdict: :missed(:running), outputs: [2] }
+  expect small([7], max_astray: 4).inject(pair)
+    == Trial { verdict: :missed(:running), outputs: [2] }
+  expect small([7], max_astray: 2).inject(pair[..1]).verdict
+    == :caught(Detection { trap: :wrong_signature, latency: 2 })
 }
