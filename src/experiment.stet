@@ -111,8 +111,22 @@ pub fn Experiment.inject(self, glitches: [Glitch]) -> Trial {
 
   claim if glitches.size <= 1 { result.verdict is not :missed(_) }
 
+  // No run is followed for longer than `max_astray`, whatever its verdict.
+  claim if @max_astray is some(most) { ended.excursion().cycles <= most }
+  claim keeps_to(@max_astray, result.verdict)
+
   GlitchedRun { core, outputs, strayed_at } = @run_with(glitches)
   Trial { verdict: strayed_at.map(progress => judge(core, progress)) else :no_effect, outputs }
+}
+
+// No verdict tells of more cycles than `max_astray`, or blames it for a run that had fewer.
+spec fn keeps_to(max_astray: CycleLimit?, verdict: Verdict) -> Bool {
+  match verdict {
+    :no_effect | :missed(_) => true
+    :cut_short(cutoff) if cutoff.limit == :max_astray => max_astray is some(most) and cutoff.cycles_astray == most
+    :cut_short(cutoff) => if max_astray is some(most) { cutoff.cycles_astray <= most } else { true }
+    :caught(detection) => if max_astray is some(most) { detection.latency <= most } else { true }
+  }
 }
 
 // How far a run had got at some point.
@@ -176,6 +190,7 @@ proof fn groups_come_in_order(due: [Glitch]) {
 // Gives each glitch a run of its own, and returns their verdicts in the same order.
 pub fn Experiment.inject_each(self, glitches: [Glitch]) -> List<Verdict> {
   claim result.size == glitches.size and result.all(verdict => verdict is not :missed(_))
+  claim result.all(verdict => keeps_to(@max_astray, verdict))
 
   var order = List.filled_by(glitches.size, index => index)
   order.sort_by_int(index => glitches[index].cycle)

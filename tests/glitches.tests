@@ -1,9 +1,9 @@
 import arrive {
-  Checks, Core, Cost, Cutoff, Detection, Experiment, Fault, Glitch, Instruction, State, Trial,
-  Verdict, assemble,
+  Checks, Core, Cost, Cutoff, CycleLimit, Detection, Experiment, Fault, Glitch, Instruction, Limit,
+  State, Trial, Verdict, assemble,
 }
 import random
-import ./programs { Shape, deadlines, sample }
+import ./programs { Shape, deadlines, quiet_sample, sample }
 
 const max_cycles = 300
 
@@ -69,8 +69,13 @@ fn machine_for(experiment: Experiment) -> Machine {
 
 fn plain_trial(experiment: Experiment, glitches: [Glitch]) -> Trial {
   var machine = machine_for(experiment), state = State.running, latency: Int? = none
-  var has_got_past = false
+  var has_got_past = false, limit = Limit.max_cycles
   for cycle in 0..max_cycles {
+    if experiment.max_astray is some(most) and latency == most {
+      limit = :max_astray
+      break
+    }
+
     intended = machine.pc
     for glitch in glitches.filter(glitch => glitch.cycle == cycle) {
       machine.pc = if glitch.fault is :jump(address) {
@@ -92,7 +97,7 @@ fn plain_trial(experiment: Experiment, glitches: [Glitch]) -> Trial {
     _ if has_got_past => :missed(state)
     :trapped(trap) => :caught(Detection { trap, latency: cycles })
     :out_of_input => :cut_short(Cutoff { limit: :input, cycles_astray: cycles })
-    :running => :cut_short(Cutoff { limit: :max_cycles, cycles_astray: cycles })
+    :running => :cut_short(Cutoff { limit, cycles_astray: cycles })
     :halted => panic("a halt follows a passed check")
   }
 
@@ -101,7 +106,8 @@ fn plain_trial(experiment: Experiment, glitches: [Glitch]) -> Trial {
 
 fn any_experiment(seed: u64, checks: Checks) -> Experiment {
   drawn = sample(seed, each(Shape.all))
-  Experiment(assemble(drawn.program, checks, each(deadlines)), drawn.inputs, max_cycles)
+  max_astray: CycleLimit? = each(none, 1 + random.stream(seed, 5).below(12))
+  Experiment(assemble(drawn.program, checks, each(deadlines)), drawn.inputs, max_cycles, max_astray)
 }
 
 // Many share a cycle, some come about when the run is cut off, and a few leave the program.
@@ -165,6 +171,24 @@ test "so does a burst that gets past a check" (seed: u64, checks: Checks, count:
     }
 
     _ = core.step()
+  }
+}
+
+test "a run that ends within `max_astray` is as it would be without" (seed: u64, count: u8) {
+  drawn = quiet_sample(seed, each(Shape.all))
+  unlimited = Experiment(assemble(drawn.program, each(Checks.all)), drawn.inputs, max_cycles)
+  glitches = any_glitches(seed, unlimited, 1 + count % 4)
+  trial = unlimited.inject(glitches)
+  needed = match trial.verdict {
+    :no_effect => 1
+    :missed(_) => max_cycles
+    :caught(detection) => detection.latency
+    :cut_short(cutoff) => cutoff.cycles_astray
+  }
+
+  for max_astray in [needed, needed + 1, 1 << 56] {
+    expect Experiment(unlimited.image, drawn.inputs, max_cycles, max_astray).inject(glitches)
+      == trial
   }
 }
 
