@@ -18,7 +18,7 @@
 11. A single glitch is never missed.
 12. No single glitch stays astray for longer than the image's latency bound.
 13. With a deadline, under any policy and on any inputs, a single glitch that has an effect traps
-    within that many cycles, unless the input or `max_cycles` runs out first.
+    within that many cycles, unless the input, `max_cycles` or `max_astray` runs out first.
 14. A deadline only adds checks, and none that's needless: without any one of them, it would be
     missed. A program with no branch and no loop gets the fewest that will do.
 15. After a restart, a program computes just what it would from power-on, given the inputs that are
@@ -27,6 +27,8 @@
     and 11 to 13 outrank rule 15.
 17. Every block of a program that assembles is in its image, and can be reached.
 18. No program gets more checks than README.md's first plan has, which was once the only one.
+19. A run that ends within `max_astray` gets the same verdict and outputs as without it, and no run
+    is followed for longer.
 
 ## Other rules
 - The assembler chooses the order of the blocks in memory.
@@ -34,6 +36,7 @@
 - A fault strikes between two instructions and takes no cycle. It does nothing to a core that has stopped.
 - Reading past the last input stops the core, and isn't a trap. An input needs no check before it, so a core that's astray may stop there just as a healthy one does.
 - If the input runs out in the last cycle that `max_cycles` allows, it's the input that cut the run short.
+- `max_astray` counts from the first glitch that has an effect, and goes on counting if later ones put the core back on course.
 - Glitches in the same cycle strike in the order given, and have no effect if they leave the counter where it was.
 - Programs from strangers aren't assembled, so it's accepted that crafted constants can make assembly slow.
 - A deadline below 2 is refused before anything else about the program is looked at. A block that can't be reached is refused after any mistake in the names, and before the size.

@@ -50,10 +50,17 @@ A run gets the first of these verdicts that fits:
 - `:caught`: the run trapped. It gives the trap and the latency, which counts the cycles from the
   first glitch that had an effect, including the one that trapped. A program's own bad load or store
   counts as a trap like any other, even if it would have happened with no glitch.
-- `:cut_short`: the input or `max_cycles` ran out first. It says which, and for how many cycles the
-  core had been astray, counted as a latency is. The 87 above went back to the `input`.
+- `:cut_short`: the input, `max_cycles` or `max_astray` ran out first. It says which, and for how
+  many cycles the core had been astray, counted as a latency is. The 87 above went back to the
+  `input`.
 
 Cut short doesn't mean safe: under `:outputs` with no deadline, a core may stay astray forever.
+
+To keep such runs short, give an experiment a `max_astray` of 1 or more. A run then ends once it has
+been astray for that many cycles. Later glitches don't strike, and its outputs are those so far.
+It's cut short by `max_astray`, or if a check had passed, it's missed and still running. If the core
+stops in that last cycle, or `max_cycles` runs out in it, the verdict is as it would be with no
+`max_astray`. The undisturbed run and its cost aren't affected.
 
 | Call | What it does |
 |-|-|
@@ -61,7 +68,7 @@ Cut short doesn't mean safe: under `:outputs` with no deadline, a core may stay 
 | `image.latency_bound()` | Gives the most cycles that a single glitch could go uncaught, and the slowest route. |
 | `image.listing()` | Shows each instruction and the signature expected there. They're also in `image.code` and `image.signatures`. |
 | `Core(image, inputs)` | A processor to drive yourself, with `step()`, `run(max_cycles)` and `disturb(fault)`. |
-| `Experiment(image, inputs, max_cycles)` | Makes an undisturbed run, and keeps its `outputs`, `final_state` and `cost`. |
+| `Experiment(image, inputs, max_cycles, max_astray = none)` | Makes an undisturbed run, and keeps its `outputs`, `final_state` and `cost`. |
 | `experiment.inject(glitches)` | Makes one run with all of the glitches, and returns its verdict and outputs. |
 | `experiment.inject_each(glitches)` | Gives each glitch its own run and verdict. |
 | `Summary.of(verdicts)` | Counts the four verdicts apart, with the mean and worst latency of those that were caught. |
@@ -227,6 +234,8 @@ must meet the deadline, or it panics, since the search that chooses them isn't p
 - `inject` reports no effect just when no glitch changed which instruction came next.
 - It reports a miss just when a check passed after a glitch had an effect. So a run that outputs
   anything after that, or halts normally, is reported as missed.
+- `inject` follows no run for more than `max_astray` cycles astray. Neither it nor `inject_each`
+  reports more cycles than that, or blames `max_astray` for a run that had fewer.
 
 The rest of what an experiment reports is only tested: that each glitch really strikes, and at its
 cycle, whether it was caught or cut short, its latency, and when `inject_each` reports no effect.
@@ -254,7 +263,7 @@ The random programs have up to 100 blocks. Single cases fill the memory, or run 
 - That the assembled code computes what its blocks say, against a plain interpreter of the blocks.
 - The rest of each verdict, with its latency or cycles astray, and the costs, against a plain
   processor that reads encoded words. Also that the outputs before a glitch are those of the
-  undisturbed run.
+  undisturbed run, and that a run which ends within `max_astray` is as it would be without one.
 - Exactly where each policy puts its checks, against a plain layout, and that only joins get
   corrections.
 - A bound's route, and the address that's given where there's no bound, against a plain search.
@@ -272,6 +281,8 @@ The random programs have up to 100 blocks. Single cases fill the memory, or run 
 
 bench/main.stet, built like the demo, runs 200 to 300 million instructions a second on one core,
 judges 3 to 4 million glitches of the relay a second, and assembles a full memory in about 10 ms.
-Meeting a deadline and giving the bound takes 10 to 25 ms in all, whatever the deadline. A glitch
-costs as many cycles as it stays uncaught, so one that's cut short may take all of `max_cycles`. A
-program whose constants are crafted to make signatures repeat can take minutes to assemble.
+Meeting a deadline and giving the bound takes 20 to 50 ms in all, whatever the deadline. A glitch
+costs as many cycles as it stays uncaught, so with no `max_astray`, one that's cut short may take
+all of `max_cycles`. With a `max_astray` of 100, the relay's 110,040 skips on 10,000 readings under
+`:outputs` take about 40 ms. A program whose constants are crafted to make signatures repeat can
+take minutes to assemble.

@@ -60,6 +60,13 @@ fn main() {
 
   time_jumps(Experiment(image, relay.readings(100_000), max_cycles: 1 << 40), 5_000_000)
 
+  unchecked = assemble(relay.program, :outputs)
+  experiment = Experiment(unchecked, relay.readings(10_000), max_cycles: 1 << 40, max_astray: 100)
+  timed(() => {
+    summary = Summary.of(experiment.inject_each(experiment.every_skip()))
+    "Caught {summary.caught.with_commas()} skips and cut {summary.cut_short.with_commas()} short"
+  })
+
   program = full_memory()
   timed(() => "Assembled {assemble(program).code.size.with_commas()} instructions")
   time_jumps(Experiment(assemble(program), [], max_cycles: 1 << 40), 5_000)

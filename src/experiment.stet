@@ -60,7 +60,7 @@ pub type Experiment {
 }
 
 // A controller may loop forever, and so may one that has gone astray, so every run is cut off after
-// `max_cycles`.
+// `max_cycles`. A run with glitches also ends once it has been astray for `max_astray` cycles.
 pub fn Experiment.new(
   take image: Image,
   take inputs: List<u32>,
@@ -116,14 +116,15 @@ pub fn Experiment.inject(self, glitches: [Glitch]) -> Trial {
   claim keeps_to(@max_astray, result.verdict)
 
   GlitchedRun { core, outputs, strayed_at } = @run_with(glitches)
-  Trial { verdict: strayed_at.map(progress => judge(core, progress)) else :no_effect, outputs }
+  Trial { verdict: strayed_at.map(progress => @judge(core, progress)) else :no_effect, outputs }
 }
 
 // No verdict tells of more cycles than `max_astray`, or blames it for a run that had fewer.
 spec fn keeps_to(max_astray: CycleLimit?, verdict: Verdict) -> Bool {
   match verdict {
     :no_effect | :missed(_) => true
-    :cut_short(cutoff) if cutoff.limit == :max_astray => max_astray is some(most) and cutoff.cycles_astray == most
+    :cut_short(cutoff) if cutoff.limit == :max_astray =>
+      max_astray is some(most) and cutoff.cycles_astray == most
     :cut_short(cutoff) => if max_astray is some(most) { cutoff.cycles_astray <= most } else { true }
     :caught(detection) => if max_astray is some(most) { detection.latency <= most } else { true }
   }
@@ -143,17 +144,25 @@ fn Experiment.run_with(self, glitches: [Glitch]) -> GlitchedRun {
   claim result.core.image == @image and result.outputs == result.core.checked_outputs()
   claim is_where_it_strayed(result.strayed_at, result.core)
   claim if glitches.size <= 1 { result.core.excursion().checks_passed == 0 }
+  claim if result.strayed_at is some(progress) {
+    end = @end_of_run(progress)
+    result.core.cycles <= end and (result.core.state != :running or result.core.cycles == end)
+  }
 
   var core = Core(@image, @inputs), outputs = List<u32>(), strayed_at: Progress? = none
-  due = glitches.filter(glitch => glitch.cycle < @max_cycles).sorted_by(glitch => glitch.cycle)
+  var end: Int = @max_cycles
+  due = glitches.sorted_by(glitch => glitch.cycle)
   groups = due.chunks_by(glitch => glitch.cycle)
   proof groups_come_in_order(due)
   for at, together in groups {
     invariant is_where_it_strayed(strayed_at, core)
+    invariant end == if strayed_at is some(progress) { @end_of_run(progress) } else { @max_cycles }
+    invariant core.cycles <= end
     invariant if at > 0 and core.state == :running { core.cycles == groups[at - 1][0].cycle }
     invariant if at == 0 { core.fault_count() == 0 and strayed_at is none }
     invariant if glitches.size <= 1 { core.fault_count() <= 1 }
 
+    if together[0].cycle >= end { break }
     outputs += core.run(together[0].cycle - core.cycles)
     intended = core.pc
     for struck, glitch in together {
@@ -162,11 +171,20 @@ fn Experiment.run_with(self, glitches: [Glitch]) -> GlitchedRun {
       core.disturb(glitch.fault)
     }
 
-    if core.pc != intended and strayed_at is none { strayed_at = progress_of(core) }
+    if core.pc != intended and strayed_at is none {
+      strayed_at = progress_of(core)
+      end = @end_of_run(progress_of(core))
+    }
   }
 
-  outputs += core.run(@max_cycles - core.cycles)
+  outputs += core.run(end - core.cycles)
   GlitchedRun { core, outputs, strayed_at }
+}
+
+// How many cycles a run may take in all, if it went astray at this point.
+fn Experiment.end_of_run(self, strayed_at: Progress) -> Int {
+  most = @max_astray else return @max_cycles
+  min(strayed_at.cycles + most, @max_cycles)
 }
 
 spec fn is_where_it_strayed(strayed_at: Progress?, core: Core) -> Bool {
@@ -206,14 +224,15 @@ pub fn Experiment.inject_each(self, glitches: [Glitch]) -> List<Verdict> {
     var core = copy undisturbed
     core.disturb(glitch.fault)
     if core.pc == undisturbed.pc { continue }
-    _ = core.run(@max_cycles - glitch.cycle)
-    verdicts[index] = judge(core, progress_of(undisturbed))
+    strayed_at = progress_of(undisturbed)
+    _ = core.run(@end_of_run(strayed_at) - glitch.cycle)
+    verdicts[index] = @judge(core, strayed_at)
   }
 
   verdicts
 }
 
-fn judge(core: Core, strayed_at: Progress) -> Verdict {
+fn Experiment.judge(self, core: Core, strayed_at: Progress) -> Verdict {
   if core.checks_passed > strayed_at.checks_passed { return :missed(core.state) }
 
   cycles_astray = core.cycles - strayed_at.cycles
@@ -221,6 +240,9 @@ fn judge(core: Core, strayed_at: Progress) -> Verdict {
     :halted => :missed(:halted)  // It can only have halted by passing a check.
     :trapped(trap) => :caught(Detection { trap, latency: cycles_astray })
     :out_of_input => :cut_short(Cutoff { limit: :input, cycles_astray })
-    :running => :cut_short(Cutoff { limit: :max_cycles, cycles_astray })
+    :running => {
+      limit: Limit = if core.cycles == @max_cycles { :max_cycles } else { :max_astray }
+      :cut_short(Cutoff { limit, cycles_astray })
+    }
   }
 }
