@@ -29,6 +29,8 @@
 18. No program gets more checks than README.md's first plan has, which was once the only one.
 19. A run that ends within `max_astray` gets the same verdict and outputs as without it, and no run
     is followed for longer.
+20. A burst may outlast a deadline. But within that many cycles of its last glitch the core traps,
+    unless a check has passed astray or the run is cut short.
 
 ## Other rules
 - The assembler chooses the order of the blocks in memory.

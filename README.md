@@ -152,6 +152,13 @@ ends at its first check, and landing on a check, an output or a halt takes 1 cyc
   help. Of equally slow routes, it's the one with the lower address where they first differ.
 - `:unbounded` means that some loop has no check, and has the lowest address on such a loop.
 
+**A burst of glitches can outlast the bound or a deadline.** Both are for a single glitch, and a
+later one can skip the check that would have caught it. With a deadline of 7, skips at cycles 9 and
+15 keep the demo's relay astray for 12 cycles. What does hold is counted from a burst's last glitch:
+within the bound, and so within the deadline, the core traps, unless the input, `max_cycles` or
+`max_astray` runs out first, or the glitches cancel out so that a check passes, which is reported as
+missed. So allow for the length of the burst on top of the deadline.
+
 A deadline only adds checks, which are like any others in the listing, the costs and the verdicts.
 The policy's and the marked ones stay, and count toward it.
 
@@ -231,6 +238,9 @@ must meet the deadline, or it panics, since the search that chooses them isn't p
 **With any number of faults**
 - `step`, `run` and `inject` return just the values of those outputs that ran straight after a
   passed check at the address before them. Those values may be wrong, if the faults cancel out.
+- Counting from the last of them, the core traps, passes a check or runs out of input within the
+  image's latency bound, and so within the deadline. That leaves out a core that passed a check in
+  the cycle before, and is still at the address after it.
 - `inject` reports no effect just when no glitch changed which instruction came next.
 - It reports a miss just when a check passed after a glitch had an effect. So a run that outputs
   anything after that, or halts normally, is reported as missed.

@@ -177,3 +177,16 @@ pub fn one_fault_is_caught_by_the_deadline(
   _ = core.run(deadline)
   core.state is :trapped(_) | :out_of_input
 }
+
+// Whatever faults have struck a core, counting from the last of them it traps, passes a check or
+// runs out of input within the image's bound, and so within its deadline.
+pub fn a_check_follows_a_burst_within_the_bound(edit core: Core) -> Bool {
+  claim result
+
+  :bounded(bound) = core.image.latency_bound() else return true
+  has_just_passed = core.passed_check is some(at) and Int(at) + 1 == core.pc
+  if core.state != :running or has_just_passed { return true }
+  checks_passed = core.checks_passed
+  _ = core.run(bound.cycles)
+  core.state is :trapped(_) | :out_of_input or core.checks_passed > checks_passed
+}

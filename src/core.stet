@@ -210,8 +210,27 @@ pub fn Core.run(edit self, max_cycles: Size) -> List<u32> {
   // Nor can it run for longer than some route that meets no check.
   claim if @strays == :one and @state == :running { may_outlast(@image.code, old @pc, max_cycles) }
 
+  // After any number of faults, that holds until a check passes.
+  claim @checks_passed >= old @checks_passed
+  claim if old @state == :running
+      and not (old self).is_cleared()
+      and @checks_passed == old @checks_passed {
+    @state != :halted and (if @state == :running { may_outlast(@image.code, old @pc, max_cycles) })
+  }
+
   var outputs = List<u32>()
   for done in 0..max_cycles {
+    invariant @checks_passed >= old @checks_passed
+    invariant if old @state == :running
+        and not (old self).is_cleared()
+        and @checks_passed == old @checks_passed {
+      @state != :halted
+        and not @is_cleared()
+        and (if @state == :running and may_outlast(@image.code, @pc, max_cycles - done) {
+          may_outlast(@image.code, old @pc, max_cycles)
+        })
+    }
+
     invariant if @strays == :one
         and @state == :running
         and may_outlast(@image.code, @pc, max_cycles - done) {
@@ -260,6 +279,13 @@ pub inline fn Core.step(edit self) -> u32? {
 
   // A stray core that's still running has taken a step of a route that meets no check.
   claim if @strays == :one and @state == :running { is_stray_step(@image.code, old @pc, @pc) }
+
+  // So has any other, unless this step or the last passed a check.
+  claim if @state == :running
+      and not (old self).is_cleared()
+      and @checks_passed == old @checks_passed {
+    is_stray_step(@image.code, old @pc, @pc)
+  }
 
   if @state != :running { return none }
   @cycles += 1

@@ -1,8 +1,8 @@
 // Assembling with a deadline.
 
 import arrive {
-  Block, Bound, Checks, Exit, Experiment, Glitch, Image, Instruction, Operation, ProgramError,
-  assemble,
+  Block, Bound, Checks, Detection, Exit, Experiment, Glitch, Image, Instruction, Operation,
+  ProgramError, assemble,
 }
 import random
 import ../demo/relay
@@ -208,4 +208,41 @@ test "any program catches its glitches within its deadline" (seed: u64, checks: 
   experiment = Experiment(assemble(drawn.program, checks, deadline), drawn.inputs, max_cycles: 500)
   glitches = experiment.every_skip() + experiment.random_jumps(200, seed: 1)
   expect_none_astray_past(deadline, experiment, glitches)
+}
+
+test "a burst can outlast the deadline, by skipping the check" {
+  experiment = Experiment(assemble(relay.program, deadline: 7), relay.readings(100), 10_000)
+  burst = [9, 15].map(cycle => Glitch { cycle, fault: :skip })
+  expect experiment.inject(burst[..1]).verdict is :caught(Detection { latency: 7, .. })
+  expect experiment.inject(burst).verdict is :caught(Detection { latency: 12, .. })
+}
+
+test "any burst is missed, or ends within the deadline of its last glitch" (
+  seed: u64,
+  checks: Checks,
+) {
+  drawn = quiet_sample(seed, each(Shape.all))
+  deadline = each(2, 3, 7, 30)
+  experiment = Experiment(assemble(drawn.program, checks, deadline), drawn.inputs, max_cycles: 500)
+  var rng = random.stream(seed, 6)
+  for _ in 0..20 {
+    // The first is a skip, so it has an effect if the core is still running.
+    first = rng.below(experiment.cost.cycles)
+    var burst: List<Glitch> = [Glitch { cycle: first, fault: :skip }], last = first
+    for _ in 0..1 + rng.below(4) {
+      last += 1 + rng.below(deadline)
+      address = u16(rng.below(experiment.image.code.size))
+      burst.push(Glitch {
+        cycle: last,
+        fault: if rng.chance(0.5) { :skip } else { :jump(address) },
+      })
+    }
+
+    expect match experiment.inject(burst).verdict {
+      :no_effect => false
+      :missed(_) => true
+      :caught(detection) => first + detection.latency <= last + deadline
+      :cut_short(cutoff) => first + cutoff.cycles_astray <= last + deadline
+    }
+  }
 }
