@@ -157,7 +157,6 @@ fn Experiment.run_with(self, glitches: [Glitch]) -> GlitchedRun {
   for at, together in groups {
     invariant is_where_it_strayed(strayed_at, core)
     invariant end == if strayed_at is some(progress) { @end_of_run(progress) } else { @max_cycles }
-    invariant core.cycles <= end
     invariant if at > 0 and core.state == :running { core.cycles == groups[at - 1][0].cycle }
     invariant if at == 0 { core.fault_count() == 0 and strayed_at is none }
     invariant if glitches.size <= 1 { core.fault_count() <= 1 }

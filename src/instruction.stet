@@ -256,7 +256,7 @@ proof fn scrambling_is_undone(x: u32) {
   each_step_is_undone(x)
   each_step_is_undone(spread(x))
   each_step_is_undone(spread(x) *% scrambler)
-  each_step_is_undone(spread(spread(x) *% scrambler))
+  each_step_is_undone(spread(spread(x) *% scrambler))  // Kept so that no step is missing.
   each_step_is_undone(spread(spread(x) *% scrambler) *% scrambler)
 }
 
@@ -267,7 +267,7 @@ proof fn unscrambling_is_undone(x: u32) {
   each_step_is_undone(x)
   each_step_is_undone(spread(x))
   each_step_is_undone(spread(x) *% unscrambler)
-  each_step_is_undone(spread(spread(x) *% unscrambler))
+  each_step_is_undone(spread(spread(x) *% unscrambler))  // Kept so that no step is missing.
   each_step_is_undone(spread(spread(x) *% unscrambler) *% unscrambler)
 }
 
