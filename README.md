@@ -179,9 +179,10 @@ Each part of the program that checks cut off from the rest takes the second plan
 checks, and they would run less often, supposing that every loop makes ten trips. So one check at a
 join can serve in place of one on each route, and one after a loop in place of one inside it.
 
-The limit is that no other plan is tried, and a check is never added just to save time. Loops that
-go back to the same instruction count as one, and a join on a loop with no check of its own, as
-under `:outputs`, isn't favored. If you know a better place, mark it with `:check`.
+The limit is that no other plan is tried, and the second isn't taken if it has more checks, however
+much time it would save. Loops that go back to the same instruction count as one, and the second
+plan ignores a join on a loop with no check of its own, as under `:outputs`. If you know a better
+place, mark it with `:check`.
 
 ## The processor
 
@@ -280,7 +281,8 @@ The random programs have up to 100 blocks. Single cases fill the memory, or run 
 - That every deadline of 2 or more is met, by added checks alone, that none of those is needless,
   that a straight line gets the fewest, and that the size in a refusal includes them.
 - That no program gets more checks than the first plan has, that random switches get no more than
-  with one marked at each join, and that random nests keep them out of a loop where they can.
+  with one marked at each join, and that in random nests, none goes in a loop if as few would do
+  with one marked at its exit.
 - That `:instructions` catches a stray jump within two cycles, unless the input or `max_cycles` runs
   out first.
 - That ordinary instructions cancel no more often than chance, and that no pair of jumps gets a

@@ -1,5 +1,7 @@
 # Reviews
 
+The owner has since decided gaps 1 and 8 to 11 below, and README.md says what holds now.
+
 ## 2027-01-08, after "Let a program restart itself"
 
 **No bug found.**
