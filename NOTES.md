@@ -5,32 +5,29 @@
 2. All routes into a join arrive with exactly the same signature.
 3. No output takes effect unless the check just before it has passed, whatever glitches strike.
    That means just before it both in memory and in time. A halt needs its check in the same way.
-4. After a single skip or stray jump, nothing more is output, and the next check traps.
+4. After a single skip or stray jump, nothing more is output, and the next check traps. So a single
+   glitch is never missed.
 5. Checks and corrections never change what a program computes.
-6. What's reported of a glitch, and of the checks' cost, is what a run of the core really gives.
+6. What's reported of a glitch, and of the checks' cost, is what a run of the core really gives. A
+   run that outputs anything, or halts normally, after a glitch has had an effect is reported as
+   missed.
 7. With any policy but `:outputs`, every loop has a check, so a core that has gone astray can't run
    on for long. A restart closes a loop, as a jump to the first block does.
-8. A policy adds no checks but those that README.md gives it. A deadline's come on top of those.
+8. A policy adds no checks but those that README.md gives it. A deadline only adds checks on top of
+   those, no more than README.md's first plan has, and none that's needless: without any one of
+   them, it would be missed. A program with no branch and no loop gets the fewest that will do.
 9. A signature depends on the instructions executed, and not on where they sit. Small constants and
    nearby addresses cancel each other no more often than chance.
-10. A run that outputs anything, or halts normally, after a glitch has had an effect is reported as
-    missed.
-11. A single glitch is never missed.
-12. No single glitch stays astray for longer than the image's latency bound.
-13. With a deadline, under any policy and on any inputs, a single glitch that has an effect traps
-    within that many cycles, unless the input, `max_cycles` or `max_astray` runs out first.
-14. A deadline only adds checks, and none that's needless: without any one of them, it would be
-    missed. A program with no branch and no loop gets the fewest that will do.
-15. After a restart, a program computes just what it would from power-on, given the inputs that are
-    still unread. Its outputs so far stay, and its cycles and costs go on counting.
-16. A restart never hides a glitch. A core that's astray is still astray after one, so there rules 4
-    and 11 to 13 outrank rule 15.
-17. Every block of a program that assembles is in its image, and can be reached.
-18. No program gets more checks than README.md's first plan has, which was once the only one.
-19. A run that ends within `max_astray` gets the same verdict and outputs as without it, and no run
-    is followed for longer.
-20. A burst may outlast a deadline. But within that many cycles of its last glitch the core traps,
-    unless a check has passed astray or the run is cut short.
+10. Under any policy and on any inputs, a single glitch that has an effect traps within the image's
+    latency bound, and so within its deadline, unless the input, `max_cycles` or `max_astray` runs
+    out first. For a burst, the same holds counting from its last glitch, unless a check has passed
+    astray.
+11. After a restart, a program computes just what it would from power-on, given the inputs that are
+    still unread. Its outputs so far stay, and its cycles and costs go on counting. But a restart
+    never hides a glitch: a core that's astray is still astray after one, and rules 4 and 10 apply.
+12. Every block of a program that assembles is in its image, and can be reached.
+13. No run is followed for longer than `max_astray` cycles astray, and one that ends within them
+    gets the same verdict and outputs as it would with no such limit.
 
 ## Other rules
 - The assembler chooses the order of the blocks in memory.
@@ -42,5 +39,5 @@
 - Glitches in the same cycle strike in the order given, and have no effect if they leave the counter where it was.
 - Programs from strangers aren't assembled, so it's accepted that crafted constants can make assembly slow.
 - A deadline below 2 is refused before anything else about the program is looked at. A block that can't be reached is refused after any mistake in the names, and before the size.
-- The size in a refusal as too large includes the deadline's checks, even if the program wouldn't fit without them. It counts those that the assembler chose, so with branches or loops a better choice by hand might fit.
+- The size in a refusal as too large counts the checks that the assembler chose for the deadline, even if the program wouldn't fit without them. With branches or loops, a better choice by hand might fit.
 - A check that a deadline adds at the start of a block is on every route into that block.
