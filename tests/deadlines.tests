@@ -9,9 +9,9 @@ import ../demo/relay
 import ./bounds { expect_none_astray_past, plain_steps }
 import ./programs { Shape, adds, quiet_sample, reached_blocks, sample, summing, then_halt }
 
-fn opcodes(image: Image) -> Text { image.code.map(each_one => each_one.opcode.name).join(" ") }
+pub fn opcodes(image: Image) -> Text { image.code.map(each_one => each_one.opcode.name).join(" ") }
 
-fn size_and_checks(image: Image) -> (Int, Int) { (image.code.size, image.check_count()) }
+pub fn size_and_checks(image: Image) -> (Int, Int) { (image.code.size, image.check_count()) }
 
 fn block_for_each(body: [Operation]) -> List<Block> {
   blocks = List.filled_by(body.size, at => {

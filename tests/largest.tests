@@ -81,6 +81,13 @@ test "a deadline's checks may fill the memory" {
   expect image.code.size == 65_536 and image.latency_bound() is :bounded(Bound { cycles: 2, .. })
 }
 
+test "one long block that jumps to itself gets a check for each stretch of its deadline" {
+  set_time_limit(120s)
+  image = assemble([Block { name: "a", body: adds(60_000), exit: :jump("a") }], :outputs, 1000)
+  expect (image.code.size, image.check_count()) == (60_062, 61)
+  expect image.latency_bound() is :bounded(Bound { cycles: 1000, .. })
+}
+
 test "a tangle of loops that takes most of the memory meets short and long deadlines" {
   set_time_limit(120s)
   var rng = random.new(1)
@@ -118,7 +125,7 @@ test "a nest of loops that takes most of the memory meets short and long deadlin
 
 test "a program that fills the memory may restart from its last address" {
   set_time_limit(120s)
-  program = with_exit(then_halt(adds(65_533) + [Operation.output(:r1)]), "start", :restart)
+  program = with_exit(then_halt(adds(65_533) + [Operation.output(:r9)]), "start", :restart)
   experiment = Experiment(assemble(program, :outputs), [], max_cycles: 200_000)
   expect experiment.cost.instructions == 65_536 and experiment.outputs == [65_533, 65_533, 65_533]
   expect assemble(program, :loops) fails :too_large(65_537)

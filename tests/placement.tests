@@ -2,7 +2,7 @@
 
 import arrive { Block, Checks, Exit, Experiment, Image, Operation, Register, assemble }
 import random { Rng }
-import ./deadlines { expect_just_enough_checks }
+import ./deadlines { expect_just_enough_checks, opcodes, size_and_checks }
 import ./programs { adds, ordinary_switch, starting_with, summing, with_exit }
 
 // Each case has a marked check, and they all join in a block that has five adds and an output.
@@ -31,6 +31,49 @@ test "one check at a switch's join serves all of its cases" {
   (cases, instructions) = each((1000, 5010), (12_000, 60_010))
   image = assemble(checked_switch("a", cases, :halt), deadline: each(6..=9))
   expect (image.code.size, image.check_count()) == (instructions, cases + 3)
+}
+
+test "a switch that's too large is refused with just one check counted at its join" {
+  set_time_limit(120s)
+  expect assemble(checked_switch("a", 14_000, :halt), deadline: 7) fails :too_large(70_010)
+}
+
+// Its join has five adds, and branches to itself or else to a block that outputs and halts.
+fn switch_into_a_loop(cases: Size) -> List<Block> {
+  checked_switch("a", cases, :halt).filter(block => block.name != "a join") + [
+    Block { name: "a join", body: adds(5), exit: :branch(:equal(:r1, :r2), "a join", "done") },
+    Block { name: "done", body: [:output(:r3)], exit: :halt },
+  ]
+}
+
+test "one check in a loop takes the place of ten outside it, but not of nine" {
+  expect size_and_checks(assemble(switch_into_a_loop(8), deadline: 7)) == (60, 20)
+  expect size_and_checks(assemble(switch_into_a_loop(9), deadline: 7)) == (57, 13)
+}
+
+test "two ways back to a loop's top make a join" {
+  program = [
+    Block { name: "a", body: adds(2), exit: :jump("b") },
+    Block { name: "b", body: adds(1), exit: :branch(:equal(:r1, :r2), "b", "b") },
+  ]
+
+  expect opcodes(assemble(program, deadline: 3))
+    == "add_constant add_constant check add_constant check branch_equal jump"
+}
+
+test "one way into a loop and one way back don't make a join" {
+  program = [
+    Block { name: "a", body: adds(1), exit: :jump("b") },
+    Block { name: "b", body: adds(2), exit: :branch(:equal(:r1, :r2), "a", "b") },
+  ]
+
+  expect opcodes(assemble(program, deadline: 4))
+    == "check add_constant add_constant add_constant check branch_equal check jump"
+}
+
+test "the first plan is taken if the two tie" {
+  program = [Block { name: "a", body: adds(1), exit: :branch(:equal(:r1, :r2), "a", "a") }]
+  expect opcodes(assemble(program, deadline: 3)) == "add_constant check branch_equal check jump"
 }
 
 test "ten switches in a row need one check each" {

@@ -47,7 +47,7 @@ pub fn with_exit(program: [Block], name: Str, exit: Exit) -> List<Block> {
   program.map(block => if block.name == name { Block { ..block, exit } } else { block })
 }
 
-pub fn adds(count: Size) -> List<Operation> { List.filled(count, Operation.add_constant(:r1, 1)) }
+pub fn adds(count: Size) -> List<Operation> { List.filled(count, Operation.add_constant(:r9, 1)) }
 
 pub fn then_halt(take body: List<Operation>) -> List<Block> {
   [Block { name: "start", body, exit: :halt }]

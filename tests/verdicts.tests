@@ -4,7 +4,7 @@ import arrive {
   Block, Checks, Cutoff, CycleLimit, Detection, Experiment, Glitch, Summary, Trial, assemble,
 }
 import ../demo/relay
-import ./programs { summing }
+import ./programs { summing, with_exit }
 
 fn sum_to(last: u32, checks: Checks) -> Experiment {
   Experiment(assemble(summing, checks), [last], max_cycles: 1000)
@@ -74,6 +74,15 @@ test "a program's own bad load catches a glitch like any other trap" {
 test "a check that passed just before the glitch doesn't make it a miss" {
   expect small([]).inject([Glitch { cycle: 3, fault: :skip }])
     == Trial { verdict: :cut_short(Cutoff { limit: :input, cycles_astray: 1 }), outputs: [] }
+}
+
+test "a glitch can lose the relay's trip with no trap, if the input then runs out" {
+  image = assemble(with_exit(relay.program, "trip", :restart), deadline: 7)
+  readings = List.filled(4, u32(400)) + List.filled(3, u32(2500))
+  experiment = Experiment(image, readings, max_cycles: 10_000)
+  expect experiment.outputs == [1, 0, 1]
+  expect experiment.inject([Glitch { cycle: 95, fault: :jump(5) }])
+    == Trial { verdict: :cut_short(Cutoff { limit: :input, cycles_astray: 1 }), outputs: [1] }
 }
 
 test "an input that runs out in the very last cycle is what cuts the run short" {
