@@ -16,7 +16,7 @@ pub fn meet_deadline(edit code: List<Instruction>, edit starts: List<Size>, dead
   }
 
   routes = stray_routes(code, jump => starts[jump.operand])
-  is_wanted = wanted_checks(routes, loop_depths(code, jump => starts[jump.operand]), deadline)
+  plan = choose_checks(routes, loop_depths(code, jump => starts[jump.operand]), deadline)
 
   var checked = List<Instruction>(), entrances = List<Size>()
   spec var origins: [Int] = []
@@ -24,7 +24,7 @@ pub fn meet_deadline(edit code: List<Instruction>, edit starts: List<Size>, dead
     invariant is_spread(code[..at], checked, entrances, origins)
 
     entrances.push(checked.size)
-    if is_wanted[at] {
+    if plan[at] {
       checked.push(Instruction { opcode: :check })
       spec origins = origins + [at]
     }
@@ -40,52 +40,76 @@ pub fn meet_deadline(edit code: List<Instruction>, edit starts: List<Size>, dead
   starts = moved
 }
 
-// What a stray core meets when a route brings it to an instruction.
-type Arrival =
-  | undecided
-  // No check, and the search is still following the routes from there.
-  | searching
-  // No check, but it traps within this many cycles.
-  | caught_within(Int)
-  | added_check
+// Whether each instruction gets a check before it.
+type Plan = List<Bool>
 
-// Whether each instruction needs a check before it.
-//
-// The plain search puts each check as early as it can, which may be on every route into a join, or
-// inside a loop. So a second plan starts from checks at the joins and the loops' exits. Parts of
-// the code that no stray route connects don't affect each other, so each takes the plan that suits
-// it.
-fn wanted_checks(routes: Graph, depths: [Int], deadline: Int) -> List<Bool> {
-  var is_wanted = has_check(search(routes, List.filled(routes.node_count, false), deadline))
-  second = checks_favoring(favored_places(routes, depths), routes, deadline)
+// Compares README.md's two plans. Parts of the code that no stray route connects don't affect each
+// other, so each part takes the plan that suits it.
+fn choose_checks(routes: Graph, depths: [Int], deadline: Int) -> Plan {
+  search = Search(routes, deadline)
+  first = first_plan(search)
+  second = second_plan(search, joins_and_loop_exits(routes, depths))
+
   parts = routes.connected_components()
-  for part in 0..parts.count {
+  takes_second = List.filled_by(parts.count, part => {
     members = parts.members(part)
-    (cost, count) = cost_and_count(members, is_wanted, depths)
-    (second_cost, second_count) = cost_and_count(members, second, depths)
-    if second_count <= count and (second_cost, second_count) < (cost, count) {
-      for at in members { is_wanted[at] = second[at] }
-    }
-  }
+    is_better(price_of(second, members, depths), than: price_of(first, members, depths))
+  })
 
-  is_wanted
+  List.filled_by(routes.node_count, at => {
+    if takes_second[parts.labels[at]] { second[at] } else { first[at] }
+  })
 }
+
+// How many checks a plan has in one part of the code, and how often they would run in all. That's
+// infinite in a nest of hundreds of loops, and there the count decides.
+data Price { checks: Int, runs: F64 }
 
 // Trips depend on the data, so this is a guess.
 const trips_per_loop = 10.0
 
-// The cost is how often a plan's checks at these places would run. It's infinite in a nest of
-// hundreds of loops, and there the count decides.
-fn cost_and_count(places: [u32], is_wanted: [Bool], depths: [Int]) -> (F64, Int) {
-  checks = places.filter(at => is_wanted[at])
-  (checks.sum(at => trips_per_loop.pow(F64(depths[at]))), checks.size)
+fn price_of(plan: Plan, part: [u32], depths: [Int]) -> Price {
+  checks = part.filter(at => plan[at])
+  Price { checks: checks.size, runs: checks.sum(at => trips_per_loop.pow(F64(depths[at]))) }
 }
 
-fn has_check(arrivals: [Arrival]) -> List<Bool> { arrivals.map(arrival => arrival == :added_check) }
+// No saving of time is worth another check.
+fn is_better(price: Price, than: Price) -> Bool {
+  price.checks <= than.checks and (price.runs, price.checks) < (than.runs, than.checks)
+}
 
-// Whether routes join at each instruction, or one comes there out of a loop. It leaves out those on
-// a loop with no check, where one pass couldn't tell whether a check is needless.
-fn favored_places(routes: Graph, depths: [Int]) -> List<Bool> {
+// Puts each check as far ahead of the next as the deadline allows, which may be on every route into
+// a join, or inside a loop.
+fn first_plan(search: Search) -> Plan {
+  no_checks = List.filled(search.routes.node_count, false)
+  search.starting_from(no_checks).map(arrival => arrival.is_check())
+}
+
+// Adds the checks that are needed beside the starting ones, and then goes forward, dropping each
+// starting check that's needless. That only lengthens routes, so the added ones stay needed.
+fn second_plan(search: Search, starting_checks: Plan) -> Plan {
+  arrivals = search.starting_from(starting_checks)
+  var plan = arrivals.map(arrival => arrival.is_check())
+
+  // These have no loop, so each instruction has its turn after all that lead to it.
+  open_routes = search.routes.filter_edges((_, to) => arrivals[to.target] != :added_check)
+  var cycles_to = List.filled(plan.size, 0)
+  for at in reverse successors_first(open_routes) {
+    if arrivals[at] == :starting_check {
+      onward = search.cycles_from(at, arrivals) else panic("a starting check is on no loop")
+      if cycles_to[at] + onward <= search.deadline { plan[at] = false }
+    }
+
+    so_far = if plan[at] { 1 } else { cycles_to[at] + 1 }
+    for next in open_routes.successors(at) { cycles_to[next] = max(cycles_to[next], so_far) }
+  }
+
+  plan
+}
+
+// A check wherever routes join, or one comes out of a loop. It leaves out the places on a loop with
+// no check, where one pass couldn't tell whether a check is needless.
+fn joins_and_loop_exits(routes: Graph, depths: [Int]) -> Plan {
   sources = routes.reversed()
   unchecked_loops = routes.cycles()
   List.filled_by(routes.node_count, at => {
@@ -97,67 +121,67 @@ fn favored_places(routes: Graph, depths: [Int]) -> List<Bool> {
   })
 }
 
-// Puts a check at each favored place, adds the others that are needed, and then goes forward,
-// dropping each favored one that's needless. That only lengthens routes, so the rest stay needed.
-fn checks_favoring(is_favored: [Bool], routes: Graph, deadline: Int) -> List<Bool> {
-  arrivals = search(routes, is_favored, deadline)
-  var is_wanted = has_check(arrivals)
+// What a stray core meets when a route brings it to an instruction.
+type Arrival =
+  | undecided
+  // No check, and the search is still following the routes from there.
+  | searching
+  // No check, but it traps within this many cycles.
+  | caught_within(Int)
+  // A check that the plan had before the search.
+  | starting_check
+  // A check that the search found to be needed.
+  | added_check
 
-  // These have no loop, so each instruction has its turn after all that lead to it.
-  open_routes = routes.filter_edges((_, to) => is_favored[to.target] or not is_wanted[to.target])
-  var cycles_to = List.filled(routes.node_count, 0)
-  for at in reverse successors_first(open_routes) {
-    if is_favored[at] {
-      onward = cycles_from(at, routes, arrivals) else panic("a favored place is on no loop")
-      if cycles_to[at] + onward <= deadline { is_wanted[at] = false }
-    }
+fn Arrival.is_check(self) -> Bool { self is :starting_check | :added_check }
 
-    so_far = if is_wanted[at] { 1 } else { cycles_to[at] + 1 }
-    for next in open_routes.successors(at) { cycles_to[next] = max(cycles_to[next], so_far) }
+// The search by which both plans add their checks, and the order in which it goes.
+data Search { routes: Graph, landings: List<u32>, deadline: Int }
+
+fn Search.new(routes: Graph, deadline: Int) -> Search {
+  latencies = latencies_in(routes)
+  Search {
+    // If a branch's quicker arm were followed first, it could use up the time that the slower
+    // needs.
+    routes: routes.with_sorted_edges((one, other) => latencies[one] > latencies[other]),
+    // In this order, a check goes as far ahead of the next as it can, which gives a straight line
+    // the fewest. A landing only has more than one instruction to decide at the top of a loop.
+    landings: successors_first(routes),
+    deadline,
   }
-
-  is_wanted
 }
 
-// Meets the deadline, given a check before each instruction that `is_given` marks.
+// Adds to these checks until the deadline is met.
 //
-// A depth-first search decides each of the others once, and only adds a check if leaving it out
+// A depth-first search decides each other instruction once, and only adds a check if leaving it out
 // would close a loop or miss the deadline along instructions that were already left without one.
 // Those never get one later, so no such check becomes needless, and the time is linear whatever the
 // deadline.
-fn search(routes: Graph, is_given: [Bool], deadline: Int) -> List<Arrival> {
-  var arrivals: List<Arrival> = List.filled_by(routes.node_count, at => {
-    if routes.successors(at).is_empty() { return :caught_within(1) }
-    if is_given[at] { :added_check } else { :undecided }
+fn Search.starting_from(self, checks: Plan) -> List<Arrival> {
+  var arrivals: List<Arrival> = List.filled_by(@routes.node_count, at => {
+    if @routes.successors(at).is_empty() { return :caught_within(1) }
+    if checks[at] { :starting_check } else { :undecided }
   })
 
-  // If a branch's quicker arm were followed first, it could use up the time that the slower needs.
-  latencies = latencies_in(routes)
-  slowest_first = routes.with_sorted_edges((one, other) => latencies[one] > latencies[other])
-
-  // In this order, a check goes as far ahead of the next as it can, which gives a straight line the
-  // fewest. A search only has more than one instruction to decide at the top of a loop.
-  for landing in successors_first(routes) {
-    search_from(landing, slowest_first, edit arrivals, deadline)
-  }
+  for landing in @landings { @follow(landing, edit arrivals) }
 
   arrivals
 }
 
 // Follows a core that has landed here, and decides each instruction that it could come to. A check
 // before the landing itself wouldn't help, so that's left for a route that arrives there.
-fn search_from(landing: u32, routes: Graph, edit arrivals: List<Arrival>, deadline: Int) {
+fn Search.follow(self, landing: u32, edit arrivals: List<Arrival>) {
   var route: List<u32> = [landing]
   while route.last() is some(at) {
-    next = routes.successors(at).first_where(next => arrivals[next] == :undecided) else {
+    next = @routes.successors(at).first_where(next => arrivals[next] == :undecided) else {
       _ = route.pop()
       if route.is_empty() { return }
-      cycles = cycles_from(at, routes, arrivals) else panic("each loop from here got a check")
+      cycles = @cycles_from(at, arrivals) else panic("each loop from here got a check")
       arrivals[at] = :caught_within(cycles)
       continue
     }
 
-    if cycles_from(next, routes, arrivals) is some(cycles) and route.size + cycles <= deadline {
+    if @cycles_from(next, arrivals) is some(cycles) and route.size + cycles <= @deadline {
       arrivals[next] = :searching
       route.push(next)
     } else {
@@ -168,9 +192,9 @@ fn search_from(landing: u32, routes: Graph, edit arrivals: List<Arrival>, deadli
 
 // The most cycles from here to a trap, if each undecided instruction got a check. It's none if this
 // one would close a loop.
-fn cycles_from(at: Size, routes: Graph, arrivals: [Arrival]) -> Int? {
+fn Search.cycles_from(self, at: Size, arrivals: [Arrival]) -> Int? {
   var slowest = 1
-  for next in routes.successors(at) {
+  for next in @routes.successors(at) {
     if next == at or arrivals[next] == :searching { return none }
     if arrivals[next] is :caught_within(cycles) { slowest = max(slowest, cycles) }
   }

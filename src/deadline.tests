@@ -2,10 +2,9 @@ import ../arrive { Block, Checks, assemble }
 import ../tests/programs { Shape, quiet_sample }
 
 // How many checks the first plan adds by itself.
-fn plain_count(program: [Block], checks: Checks, deadline: Int) -> Int {
+fn first_plan_count(program: [Block], checks: Checks, deadline: Int) -> Int {
   routes = stray_routes(assemble(program, checks).code, jump => Int(jump.target))
-  search(routes, List.filled(routes.node_count, false), deadline)
-    .count(arrival => arrival == :added_check)
+  first_plan(Search(routes, deadline)).count(has_check => has_check)
 }
 
 test "no program gets more checks than the first plan has" (seed: u64, checks: Checks) {
@@ -14,7 +13,7 @@ test "no program gets more checks than the first plan has" (seed: u64, checks: C
   before = assemble(program, checks).check_count()
   for deadline in 2..=20 {
     expect assemble(program, checks, deadline).check_count()
-      <= before + plain_count(program, checks, deadline)
+      <= before + first_plan_count(program, checks, deadline)
   }
 }
 
@@ -26,7 +25,7 @@ test "the first plan adds as many checks as it always has" {
   var total = 0
   for seed in 0..50 {
     program = quiet_sample(u64(seed), :long).program
-    for deadline in [3, 7, 20] { total += plain_count(program, checks, deadline) }
+    for deadline in [3, 7, 20] { total += first_plan_count(program, checks, deadline) }
   }
 
   expect total == expected
