@@ -1,51 +1,18 @@
-// Adds the checks that a program needs in order to catch every single glitch within a deadline.
+// Chooses the checks that a program needs in order to catch every single glitch within a deadline.
 
 import graph { Graph }
 import ./instruction { Instruction }
-import ./layout { can_be_linked, checks_its_backward_jumps }
 import ./latency { latencies_in, stray_routes, successors_first }
 import ./nesting { loop_depths }
 
-// The code isn't linked yet, so it may be too large for the memory. A jump's operand is an index
-// into `starts`, which are moved to match the code.
-pub fn meet_deadline(edit code: List<Instruction>, edit starts: List<Size>, deadline: Int) {
-  proved require can_be_linked(code, starts)
-  claim can_be_linked(code, starts)
-  claim if checks_its_backward_jumps(old code, old starts) {
-    checks_its_backward_jumps(code, starts)
-  }
-
-  routes = stray_routes(code, jump => starts[jump.operand])
-  plan = choose_checks(routes, loop_depths(code, jump => starts[jump.operand]), deadline)
-
-  var checked = List<Instruction>(), entrances = List<Size>()
-  spec var origins: [Int] = []
-  for at, instruction in code {
-    invariant is_spread(code[..at], checked, entrances, origins)
-
-    entrances.push(checked.size)
-    if plan[at] {
-      checked.push(Instruction { opcode: :check })
-      spec origins = origins + [at]
-    }
-
-    checked.push(instruction)
-    spec origins = origins + [at]
-  }
-
-  moved = starts.map(start => entrances[start])
-  proof spreading_keeps_it_linkable(code, checked, entrances, origins, starts, moved)
-  proof spreading_keeps_loops_checked(code, checked, entrances, origins, starts, moved)
-  code = checked
-  starts = moved
-}
-
 // Whether each instruction gets a check before it.
-type Plan = List<Bool>
+pub type Plan = List<Bool>
 
 // Compares README.md's two plans. Parts of the code that no stray route connects don't affect each
 // other, so each part takes the plan that suits it.
-fn choose_checks(routes: Graph, depths: [Int], deadline: Int) -> Plan {
+pub fn choose_checks(code: [Instruction], starts: [Size], deadline: Int) -> Plan {
+  routes = stray_routes(code, jump => starts[jump.operand])
+  depths = loop_depths(code, jump => starts[jump.operand])
   search = Search(routes, deadline)
   first = first_plan(search)
   second = second_plan(search, joins_and_loop_exits(routes, depths))
@@ -200,61 +167,4 @@ fn Search.cycles_from(self, at: Size, arrivals: [Arrival]) -> Int? {
   }
 
   1 + slowest
-}
-
-// Whether `checked` is the code with at most one more check before each instruction. `entrances`
-// has the new address of each instruction or of its check, and `origins` maps both back.
-spec fn is_spread(
-  code: [Instruction],
-  checked: [Instruction],
-  entrances: [Size],
-  origins: [Int],
-) -> Bool {
-  entrances.size == code.size
-    and origins.size == checked.size
-    and (every at, entrance in entrances { entrance < checked.size and origins[entrance] == at })
-    and (every at, origin in origins {
-      0 <= origin < code.size and entrances[origin] <= at <= entrances[origin] + 1
-    })
-    and (every at, origin in origins {
-      is_last = at + 1 == origins.size or origins[at + 1] != origin
-      if is_last { checked[at] == code[origin] } else { checked[at].opcode == :check }
-    })
-    and (every at in 1..origins.size {
-      origins[at] == origins[at - 1] + Int(entrances[origins[at]] == at)
-    })
-    and (every j in 0..origins.size {
-      every i in 0..j { origins[i] <= origins[j] }
-    })
-    and (if code.size > 0 {
-      entrances[0] == 0 and origins[origins.size - 1] == code.size - 1
-    })
-}
-
-proof fn spreading_keeps_it_linkable(
-  code: [Instruction],
-  checked: [Instruction],
-  entrances: [Size],
-  origins: [Int],
-  starts: [Size],
-  moved: [Size],
-) {
-  require can_be_linked(code, starts) and is_spread(code, checked, entrances, origins)
-  require moved.size == starts.size
-    and every block, start in starts { moved[block] == entrances[start] }
-  claim can_be_linked(checked, moved)
-}
-
-proof fn spreading_keeps_loops_checked(
-  code: [Instruction],
-  checked: [Instruction],
-  entrances: [Size],
-  origins: [Int],
-  starts: [Size],
-  moved: [Size],
-) {
-  require can_be_linked(code, starts) and is_spread(code, checked, entrances, origins)
-  require moved.size == starts.size
-    and every block, start in starts { moved[block] == entrances[start] }
-  claim if checks_its_backward_jumps(code, starts) { checks_its_backward_jumps(checked, moved) }
 }

@@ -1,8 +1,9 @@
 // Turns placed blocks into machine code with its checks, ready to be signed.
 
 import ./blocks { Condition, Exit, Operation, PlacedBlock, ProgramError, falls_to, stay_inside }
-import ./deadline { meet_deadline }
+import ./deadline { choose_checks }
 import ./image { checks_in, has_its_checks, is_entrance, is_well_formed }
+import ./insertion { insert_checks }
 import ./instruction { Instruction, max_instructions }
 import ./loops { checks_its_loops }
 
@@ -39,7 +40,11 @@ pub fn lay_out(blocks: [PlacedBlock], checks: Checks, deadline: Int? = none) -> 
     code.append(block_code(block, position, checks))
   }
 
-  if deadline is some(cycles) { meet_deadline(edit code, edit starts, cycles) }
+  if deadline is some(cycles) {
+    plan = choose_checks(code, starts, cycles)
+    insert_checks(edit code, edit starts, plan)
+  }
+
   if code.size > max_instructions { fail :too_large(code.size) }
   code.map(instruction => linked(instruction, starts))
 }
