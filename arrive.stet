@@ -10,7 +10,7 @@ import ./src/image
 import ./src/instruction
 import ./src/latency
 import ./src/layout
-import ./src/loops
+import ./src/proofs/checked_loops
 import ./src/report
 
 // Writing a program.
@@ -61,7 +61,7 @@ pub fn assemble(program: [Block], checks: Checks = :loops, deadline: Int? = none
     result.check_count() <= layout.most_checks(blocks.place(program), checks)
   }
 
-  claim if succeeds and checks != :outputs { loops.checks_its_loops(result.code) }
+  claim if succeeds and checks != :outputs { checked_loops.checks_its_loops(result.code) }
   claim if succeeds and deadline is some(cycles) {
     cycles >= 2 and result.latency_bound() is :bounded(bound) and bound.cycles <= cycles
   }

@@ -6,7 +6,7 @@ must only panic explicitly
 import ./image { Image }
 import ./instruction { Address, Instruction, Opcode, Signature, folding_keeps_apart }
 import ./latency { is_stray_step, may_outlast }
-import ./loops { a_check_gets_nearer, checks_its_loops, cycles_to_check }
+import ./proofs/checked_loops { a_check_gets_nearer, checks_its_loops, cycles_to_check }
 
 pub const memory_words = 256
 

@@ -5,7 +5,7 @@ import ./deadline { choose_checks }
 import ./image { checks_in, has_its_checks, is_entrance, is_well_formed }
 import ./insertion { insert_checks }
 import ./instruction { Instruction, max_instructions }
-import ./loops { checks_its_loops }
+import ./proofs/checked_loops { checks_its_loops }
 
 // Where checks go. There's always one before each output and halt, and wherever a block marks one.
 pub type Checks =

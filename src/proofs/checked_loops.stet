@@ -1,8 +1,8 @@
 // What it means for every loop to have a check, and why a running core then soon meets one. Only
 // proofs use this.
 
-import ./image { is_well_formed }
-import ./instruction { Instruction }
+import ../image { is_well_formed }
+import ../instruction { Instruction }
 
 // No loop can be made without going backward, and no legal route does that without a check.
 pub spec fn checks_its_loops(code: [Instruction]) -> Bool {
