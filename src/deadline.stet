@@ -3,7 +3,7 @@
 import graph { Graph }
 import ./instruction { Instruction }
 import ./latency { latencies_in, stray_routes, successors_first }
-import ./nesting { loop_depths }
+import ./loops { loop_depths }
 
 // Whether each instruction gets a check before it.
 pub type Plan = List<Bool>
