@@ -1,18 +1,17 @@
 // Chooses the checks that a program needs in order to catch every single glitch within a deadline.
 
 import graph { Graph }
-import ./instruction { Instruction }
-import ./latency { latencies_in, stray_routes, successors_first }
 import ./loops { loop_depths }
+import ./routes { Flow, latencies_in, legal_routes, stray_routes, successors_first }
 
 // Whether each instruction gets a check before it.
 pub type Plan = List<Bool>
 
 // Compares README.md's two plans. Parts of the code that no stray route connects don't affect each
 // other, so each part takes the plan that suits it.
-pub fn choose_checks(code: [Instruction], starts: [Size], deadline: Int) -> Plan {
-  routes = stray_routes(code, jump => starts[jump.operand])
-  depths = loop_depths(code, jump => starts[jump.operand])
+pub fn choose_checks(code: [Flow], deadline: Int) -> Plan {
+  routes = stray_routes(code)
+  depths = loop_depths(legal_routes(code))
   search = Search(routes, deadline)
   first = first_plan(search)
   second = second_plan(search, joins_and_loop_exits(routes, depths))

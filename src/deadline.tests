@@ -1,9 +1,10 @@
 import ../arrive { Block, Checks, assemble }
 import ../tests/programs { Shape, quiet_sample }
+import ./routes { flows_of }
 
 // How many checks the first plan adds by itself.
 fn first_plan_count(program: [Block], checks: Checks, deadline: Int) -> Int {
-  routes = stray_routes(assemble(program, checks).code, jump => Int(jump.target))
+  routes = stray_routes(flows_of(assemble(program, checks).code))
   first_plan(Search(routes, deadline)).count(has_check => has_check)
 }
 

@@ -3,36 +3,34 @@
 part proofs/insertion
 
 import ./deadline { Plan }
-import ./instruction { Instruction }
-import ./layout { can_be_linked, checks_its_backward_jumps }
+import ./draft { Draft, Line, can_be_linked, checks_its_backward_jumps }
 
-// The code isn't linked yet, so it may be too large for the memory. A jump's operand is an index
-// into `starts`, which are moved to match the code.
-pub fn insert_checks(edit code: List<Instruction>, edit starts: List<Size>, plan: Plan) {
-  proved require can_be_linked(code, starts)
-  claim can_be_linked(code, starts)
-  claim if checks_its_backward_jumps(old code, old starts) {
-    checks_its_backward_jumps(code, starts)
+// A check before a block's first line becomes the start of that block, so it's on every route in.
+pub fn with_checks(draft: Draft, plan: Plan) -> Draft {
+  proved require can_be_linked(draft.lines, draft.starts)
+  claim can_be_linked(result.lines, result.starts)
+  claim if checks_its_backward_jumps(draft.lines, draft.starts) {
+    checks_its_backward_jumps(result.lines, result.starts)
   }
 
-  var checked = List<Instruction>(), entrances = List<Size>()
+  Draft { lines, starts } = draft
+  var checked = List<Line>(), entrances = List<Size>()
   spec var origins: [Int] = []
-  for at, instruction in code {
-    invariant is_spread(code[..at], checked, entrances, origins)
+  for at, line in lines {
+    invariant is_spread(lines[..at], checked, entrances, origins)
 
     entrances.push(checked.size)
     if plan[at] {
-      checked.push(Instruction { opcode: :check })
+      checked.push(Line { opcode: :check })
       spec origins = origins + [at]
     }
 
-    checked.push(instruction)
+    checked.push(line)
     spec origins = origins + [at]
   }
 
   moved = starts.map(start => entrances[start])
-  proof spreading_keeps_it_linkable(code, checked, entrances, origins, starts, moved)
-  proof spreading_keeps_loops_checked(code, checked, entrances, origins, starts, moved)
-  code = checked
-  starts = moved
+  proof spreading_keeps_it_linkable(lines, checked, entrances, origins, starts, moved)
+  proof spreading_keeps_loops_checked(lines, checked, entrances, origins, starts, moved)
+  Draft { lines: checked, starts: moved }
 }

@@ -1,8 +1,8 @@
 // How long a core could stay astray after a single glitch, worked out from the code alone.
 
-import graph { Graph }
 import ./image { is_well_formed }
-import ./instruction { Address, Instruction, Opcode }
+import ./instruction { Address, Instruction }
+import ./routes { catches, flows_of, latencies_in, stray_routes }
 
 // The cycles are counted as a latency is, and the route has the address that each of them executes.
 pub data Bound { cycles: Int, route: List<Address> }
@@ -55,7 +55,7 @@ pub fn bound_of(code: [Instruction]) -> LatencyBound {
     bound.route.size > 0 and may_outlast(code, bound.route[0], bound.cycles - 1)
   }
 
-  routes = stray_routes(code, jump => Int(jump.target))
+  routes = stray_routes(flows_of(code))
   latencies = latencies_in(routes)
   if not counts_down(code, latencies) {
     at = routes.cycles().find_where(cycle => cycle is not none)
@@ -114,31 +114,4 @@ proof fn latencies_are_exact(code: [Instruction], latencies: [Int], at: Int, cyc
   if code[at].opcode.jumps {
     latencies_are_exact(code, latencies, code[at].target, cycles - 1)
   }
-}
-
-// Where a core that's astray may go from each address, if every branch can go either way.
-pub fn stray_routes(code: [Instruction], target_of: fn(Instruction) -> Int) -> Graph {
-  Graph.filled_by(code.size, (edges, at) => {
-    opcode = code[at].opcode
-    if opcode.continues and not catches(opcode) { edges.add(at + 1) }
-    if opcode.jumps { edges.add(target_of(code[at])) }
-  })
-}
-
-fn catches(opcode: Opcode) -> Bool { opcode == :check or opcode.is_guarded }
-
-// The most cycles that a stray core could run from each address, leaving out the steps that close
-// a loop.
-pub fn latencies_in(routes: Graph) -> List<Int> {
-  var latencies = List.filled(routes.node_count, 0)
-  for at in successors_first(routes) {
-    latencies[at] = 1 + (routes.successors(at).map(next => latencies[next]).max() else 0)
-  }
-
-  latencies
-}
-
-// Each address comes after those that it leads to, unless that would close a loop.
-pub fn successors_first(routes: Graph) -> List<u32> {
-  routes.postorder(List.filled_by(routes.node_count, at => at))
 }

@@ -2,9 +2,13 @@
 
 import ./blocks { Condition, Exit, Operation, PlacedBlock, ProgramError, falls_to, stay_inside }
 import ./deadline { choose_checks }
-import ./image { checks_in, has_its_checks, is_entrance, is_well_formed }
-import ./insertion { insert_checks }
-import ./instruction { Instruction, max_instructions }
+import ./draft {
+  Draft, Line, can_be_linked, can_start_a_block, check_lines_in, checks_its_backward_jumps,
+  checks_its_guarded_lines, ends_its_run, follows_check, restarts_name_the_first_block,
+}
+import ./image { checks_in, is_well_formed }
+import ./insertion { with_checks }
+import ./instruction { Instruction }
 import ./proofs/checked_loops { checks_its_loops }
 
 // Where checks go. There's always one before each output and halt, and wherever a block marks one.
@@ -25,28 +29,34 @@ pub fn lay_out(blocks: [PlacedBlock], checks: Checks, deadline: Int? = none) -> 
   claim if succeeds and deadline is none { checks_in(result) <= most_checks(blocks, checks) }
   claim if succeeds and checks != :outputs { checks_its_loops(result) }
 
-  var code = List<Instruction>(), starts = List<Size>()
+  draft = draft_of(blocks, checks)
+  cycles = deadline else return draft.link()
+  with_checks(draft, choose_checks(draft.flows(), cycles)).link()
+}
+
+// The blocks' lines, with the marked checks and the policy's.
+fn draft_of(blocks: [PlacedBlock], checks: Checks) -> Draft {
+  proved require blocks.size > 0 and stay_inside(blocks)
+  claim can_be_linked(result.lines, result.starts)
+  claim check_lines_in(result.lines) <= most_checks(blocks, checks)
+  claim if checks != :outputs { checks_its_backward_jumps(result.lines, result.starts) }
+
+  var lines = List<Line>(), starts = List<Size>()
   for position, block in blocks {
-    invariant has_its_checks(code) and restarts_name_the_first_block(code, starts)
-    invariant if position == 0 { code.is_empty() }
-    invariant checks_in(code) <= most_checks(blocks[..position], checks)
-    invariant if checks != :outputs { checks_its_backward_jumps(code, starts) }
-    invariant every start in starts { start == code.size or is_entrance(code, start) }
+    invariant checks_its_guarded_lines(lines) and restarts_name_the_first_block(lines, starts)
+    invariant if position == 0 { lines.is_empty() }
+    invariant check_lines_in(lines) <= most_checks(blocks[..position], checks)
+    invariant if checks != :outputs { checks_its_backward_jumps(lines, starts) }
+    invariant every start in starts { start == lines.size or can_start_a_block(lines, start) }
     invariant if position == blocks.size {
-      ends_its_run(code) and every start in starts { start < code.size }
+      ends_its_run(lines) and every start in starts { start < lines.size }
     }
 
-    starts.push(code.size)
-    code.append(block_code(block, position, checks))
+    starts.push(lines.size)
+    lines.append(block_lines(block, position, checks))
   }
 
-  if deadline is some(cycles) {
-    plan = choose_checks(code, starts, cycles)
-    insert_checks(edit code, edit starts, plan)
-  }
-
-  if code.size > max_instructions { fail :too_large(code.size) }
-  code.map(instruction => linked(instruction, starts))
+  Draft { lines, starts }
 }
 
 // How many checks README.md gives a program. It gets fewer where one check serves two purposes.
@@ -86,86 +96,41 @@ spec fn leads_on(exit: Exit<u32>, position: Int) -> Bool {
   exit is :jump(target) | :branch(_, _, target) and target == position + 1
 }
 
-pub spec fn can_be_linked(code: [Instruction], starts: [Size]) -> Bool {
-  has_its_checks(code)
-    and restarts_name_the_first_block(code, starts)
-    and ends_its_run(code)
-    and is_entrance(code, 0)
-    and every start in starts { is_entrance(code, start) }
-}
-
-// `restarts_go_to_the_start`, for code that isn't linked yet.
-spec fn restarts_name_the_first_block(code: [Instruction], starts: [Size]) -> Bool {
-  (if starts.size > 0 { starts[0] == 0 }) and every instruction in code {
-    if instruction.opcode == :restart { instruction.operand == 0 }
-  }
-}
-
-spec fn ends_its_run(code: [Instruction]) -> Bool {
-  code.size > 0 and not code[code.size - 1].opcode.continues
-}
-
-// `checks_its_loops`, for code that isn't linked yet.
-pub spec fn checks_its_backward_jumps(code: [Instruction], starts: [Size]) -> Bool {
-  every at, instruction in code {
-    if instruction.opcode.jumps
-        and starts.get(instruction.operand) is some(target)
-        and target <= at {
-      is_in_block_after_check(code, starts, at)
-        or (is_in_block_after_check(code, starts, at - 1) and every start in starts { start != at })
-    }
-  }
-}
-
-spec fn is_in_block_after_check(code: [Instruction], starts: [Size], at: Int) -> Bool {
-  follows_check(code, at) and every start in starts { start != at }
-}
-
-spec fn follows_check(code: [Instruction], at: Int) -> Bool {
-  0 < at < code.size and code[at - 1].opcode == :check
-}
-
-// Until it's linked, a jump's operand holds the position of the block that it goes to.
-fn linked(instruction: Instruction, starts: [Size]) -> Instruction {
-  if not instruction.opcode.jumps { return instruction }
-  Instruction { ..instruction, target: u16(starts[instruction.operand]), operand: 0 }
-}
-
-fn block_code(block: PlacedBlock, position: Size, checks: Checks) -> List<Instruction> {
-  claim has_its_checks(result) and restarts_name_the_first_block(result, [])
+fn block_lines(block: PlacedBlock, position: Size, checks: Checks) -> List<Line> {
+  claim checks_its_guarded_lines(result) and restarts_name_the_first_block(result, [])
   claim falls_to(block.exit, position + 1) or ends_its_run(result)
-  claim checks_in(result)
+  claim check_lines_in(result)
     <= most_in_body(block.body, checks) + most_at_exit(block.exit, position, checks)
-  claim every at, instruction in result {
-    if checks != :outputs and instruction.opcode.jumps and instruction.operand <= position {
+  claim every at, line in result {
+    if checks != :outputs and line.opcode.jumps and line.block <= position {
       follows_check(result, at) or follows_check(result, at - 1)
     }
   }
 
   checks_each = checks == :instructions
-  var code = List<Instruction>()
+  var lines = List<Line>()
   for at, operation in block.body {
-    invariant checks_in(code) <= most_in_body(block.body[..at], checks)
-    invariant every instruction in code { not instruction.opcode.jumps }
+    invariant check_lines_in(lines) <= most_in_body(block.body[..at], checks)
+    invariant every line in lines { not line.opcode.jumps }
 
-    emit(edit code, lowered(operation), checks_each)
+    emit(edit lines, lowered(operation), checks_each)
   }
 
-  if checks_exit(checks, block.exit, position) { end_with_check(edit code) }
+  if checks_exit(checks, block.exit, position) { end_with_check(edit lines) }
   if block.exit is :branch(condition, taken, _) {
-    emit(edit code, branch(condition, taken), checks_each)
+    emit(edit lines, branch(condition, taken), checks_each)
   }
 
-  if falls_to(block.exit, position + 1) { return code }
+  if falls_to(block.exit, position + 1) { return lines }
 
   last = match block.exit {
-    :halt => Instruction { opcode: :halt }
-    :restart => Instruction { opcode: :restart, operand: 0 }  // It's linked as a jump to block 0.
-    :jump(target) | :branch(_, _, target) => Instruction { opcode: :jump, operand: target }
+    :halt => Line { opcode: :halt }
+    :restart => Line { opcode: :restart, block: 0 }
+    :jump(target) | :branch(_, _, target) => Line { opcode: :jump, block: target }
   }
 
-  emit(edit code, last, checks_each)
-  code
+  emit(edit lines, last, checks_each)
+  lines
 }
 
 fn checks_exit(checks: Checks, exit: Exit<u32>, position: Size) -> Bool {
@@ -176,45 +141,45 @@ fn checks_exit(checks: Checks, exit: Exit<u32>, position: Size) -> Bool {
   }
 }
 
-fn emit(edit code: List<Instruction>, instruction: Instruction, checks_each: Bool) {
-  proved require has_its_checks(code)
-  claim has_its_checks(code) and code.size > 0 and code[code.size - 1] == instruction
+fn emit(edit lines: List<Line>, line: Line, checks_each: Bool) {
+  proved require checks_its_guarded_lines(lines)
+  claim checks_its_guarded_lines(lines) and lines.size > 0 and lines[lines.size - 1] == line
 
-  if instruction.opcode.is_guarded or (checks_each and instruction.opcode != :check) {
-    end_with_check(edit code)
+  if line.opcode.is_guarded or (checks_each and line.opcode != :check) {
+    end_with_check(edit lines)
   }
 
-  code.push(instruction)
+  lines.push(line)
 }
 
-fn end_with_check(edit code: List<Instruction>) {
-  if code.last()?.opcode != :check { code.push(Instruction { opcode: :check }) }
+fn end_with_check(edit lines: List<Line>) {
+  if lines.last()?.opcode != :check { lines.push(Line { opcode: :check }) }
 }
 
-fn branch(condition: Condition, block: u32) -> Instruction {
+fn branch(condition: Condition, block: u32) -> Line {
   match condition {
-    :equal(a, b) => Instruction { opcode: :branch_equal, a, b, operand: block }
-    :less(a, b) => Instruction { opcode: :branch_less, a, b, operand: block }
+    :equal(a, b) => Line { opcode: :branch_equal, a, b, block }
+    :less(a, b) => Line { opcode: :branch_less, a, b, block }
   }
 }
 
-fn lowered(operation: Operation) -> Instruction {
+fn lowered(operation: Operation) -> Line {
   match operation {
-    :set(a, operand) => Instruction { opcode: :set, a, operand }
-    :move(a, b) => Instruction { opcode: :move, a, b }
-    :add_constant(a, operand) => Instruction { opcode: :add_constant, a, operand }
-    :add(a, b) => Instruction { opcode: :add, a, b }
-    :subtract(a, b) => Instruction { opcode: :subtract, a, b }
-    :multiply(a, b) => Instruction { opcode: :multiply, a, b }
-    :bit_and(a, b) => Instruction { opcode: :bit_and, a, b }
-    :bit_or(a, b) => Instruction { opcode: :bit_or, a, b }
-    :bit_xor(a, b) => Instruction { opcode: :bit_xor, a, b }
-    :shift_left(a, b) => Instruction { opcode: :shift_left, a, b }
-    :shift_right(a, b) => Instruction { opcode: :shift_right, a, b }
-    :load(a, b, operand) => Instruction { opcode: :load, a, b, operand }
-    :store(a, b, operand) => Instruction { opcode: :store, a, b, operand }
-    :input(a) => Instruction { opcode: :input, a }
-    :output(a) => Instruction { opcode: :output, a }
-    :check => Instruction { opcode: :check }
+    :set(a, constant) => Line { opcode: :set, a, constant }
+    :move(a, b) => Line { opcode: :move, a, b }
+    :add_constant(a, constant) => Line { opcode: :add_constant, a, constant }
+    :add(a, b) => Line { opcode: :add, a, b }
+    :subtract(a, b) => Line { opcode: :subtract, a, b }
+    :multiply(a, b) => Line { opcode: :multiply, a, b }
+    :bit_and(a, b) => Line { opcode: :bit_and, a, b }
+    :bit_or(a, b) => Line { opcode: :bit_or, a, b }
+    :bit_xor(a, b) => Line { opcode: :bit_xor, a, b }
+    :shift_left(a, b) => Line { opcode: :shift_left, a, b }
+    :shift_right(a, b) => Line { opcode: :shift_right, a, b }
+    :load(a, b, constant) => Line { opcode: :load, a, b, constant }
+    :store(a, b, constant) => Line { opcode: :store, a, b, constant }
+    :input(a) => Line { opcode: :input, a }
+    :output(a) => Line { opcode: :output, a }
+    :check => Line { opcode: :check }
   }
 }

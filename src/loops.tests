@@ -1,8 +1,9 @@
 import ../arrive { Block, assemble }
 import ../tests/programs { summing, with_exit }
+import ./routes { flows_of, legal_routes }
 
 fn depths(program: [Block]) -> List<Int> {
-  loop_depths(assemble(program, :outputs).code, jump => Int(jump.target))
+  loop_depths(legal_routes(flows_of(assemble(program, :outputs).code)))
 }
 
 // That's an input, a branch, two adds and a jump, and then a check, an output and the exit.
