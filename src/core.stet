@@ -191,8 +191,10 @@ pub fn Core.run(edit self, max_cycles: Size) -> List<u32> {
   claim @cycles <= old @cycles + max_cycles
   claim if @state == :running { @cycles == old @cycles + max_cycles }
   claim @strays == old @strays
-  claim if @strays == :one { result.is_empty() }
   claim @checked_outputs() == (old self).checked_outputs() + result
+
+  // After one fault, nothing is output and no check passes.
+  claim if @strays == :one { result.is_empty() and @checks_passed == old @checks_passed }
 
   // Once the core has strayed, all that it does is part of its excursion.
   claim @has_strayed() == (old self).has_strayed()
@@ -207,10 +209,7 @@ pub fn Core.run(edit self, max_cycles: Size) -> List<u32> {
     cycles_to_check(@image.code, @pc) + max_cycles <= cycles_to_check(@image.code, old @pc)
   }
 
-  // Nor can it run for longer than some route that meets no check.
-  claim if @strays == :one and @state == :running { may_outlast(@image.code, old @pc, max_cycles) }
-
-  // After any number of faults, that holds until a check passes.
+  // Whatever faults have struck, it keeps to some route that meets no check, until a check passes.
   claim @checks_passed >= old @checks_passed
   claim if old @state == :running
       and not (old self).is_cleared()
@@ -229,12 +228,6 @@ pub fn Core.run(edit self, max_cycles: Size) -> List<u32> {
         and (if @state == :running and may_outlast(@image.code, @pc, max_cycles - done) {
           may_outlast(@image.code, old @pc, max_cycles)
         })
-    }
-
-    invariant if @strays == :one
-        and @state == :running
-        and may_outlast(@image.code, @pc, max_cycles - done) {
-      may_outlast(@image.code, old @pc, max_cycles)
     }
 
     if @state != :running { break }
@@ -277,10 +270,8 @@ pub inline fn Core.step(edit self) -> u32? {
     cycles_to_check(@image.code, @pc) < cycles_to_check(@image.code, old @pc)
   }
 
-  // A stray core that's still running has taken a step of a route that meets no check.
-  claim if @strays == :one and @state == :running { is_stray_step(@image.code, old @pc, @pc) }
-
-  // So has any other, unless this step or the last passed a check.
+  // Whatever faults have struck, a core that's still running has taken a step of a route that meets
+  // no check, unless this step or the last passed one.
   claim if @state == :running
       and not (old self).is_cleared()
       and @checks_passed == old @checks_passed {
