@@ -54,11 +54,8 @@ pub type Core {
   // How many faults have moved the program counter. Only proofs can read it, so the core can't use
   // it to catch them.
   strays: ProofOnly<Strays> = proof_only(:zero),
-  // An entry for each cycle so far, which is also for proofs alone.
-  history: ProofOnly<List<Snapshot>> = proof_only([]),
-  // Where the program counter would be if no fault had struck since the last cycle.
-  intended: ProofOnly<Address> = proof_only(0),
-  astray: ProofOnly<Excursion> = proof_only(Excursion { cycles: 0, checks_passed: 0, outputs: 0 }),
+  // What its cycles have done so far, which is also for proofs alone.
+  past: ProofOnly<Past> = proof_only(Past {}),
 }
   // An undisturbed program never fails a check. Only its own loads and stores can make it trap.
   claim if @strays == :zero { @is_on_course() }
@@ -67,42 +64,58 @@ pub type Core {
   // The core only stops where it has to.
   claim @may_be(@state)
   // The core's memory of its last check is true.
-  claim if @state == :running { @passed_check == check_passed_last(@image, @history) }
+  claim if @state == :running { @passed_check == check_passed_last(@image, @past.history) }
   // An excursion includes the cycle that stopped the core.
-  claim 0 <= @astray.outputs and 0 <= @astray.checks_passed <= @astray.cycles
-  claim if @state != :running and @has_strayed() { @astray.cycles > 0 }
+  claim 0 <= @past.astray.outputs and 0 <= @past.astray.checks_passed <= @past.astray.cycles
+  claim if @state != :running and @has_strayed() { @past.astray.cycles > 0 }
   // It takes a fault to stray, and more than one to pass a check after that.
   claim if @strays == :zero { not @has_strayed() }
-  claim if @strays != :several { @astray.checks_passed == 0 }
+  claim if @strays != :several { @past.astray.checks_passed == 0 }
   // A core that has strayed can't output or halt on the strength of a check from before then.
-  claim if @passed_check is some(at) { at + 1 == @intended }
-  claim if @state == :running and @astray.cycles > 0 and @passed_check is not none {
-    @astray.checks_passed > 0
+  claim if @passed_check is some(at) { at + 1 == @past.intended }
+  claim if @state == :running and @past.astray.cycles > 0 and @passed_check is not none {
+    @past.astray.checks_passed > 0
   }
-  claim if @astray.outputs > 0 or (@has_strayed() and @state == :halted) {
-    @astray.checks_passed > 0
+  claim if @past.astray.outputs > 0 or (@has_strayed() and @state == :halted) {
+    @past.astray.checks_passed > 0
   }
 
 type Strays = zero | one | several
 
+spec data Past {
+  // An entry for each cycle.
+  history: List<Snapshot> = [],
+  // Where the program counter would be if no fault had struck since the last cycle.
+  intended: Address = 0,
+  astray: Excursion = Excursion { cycles: 0, checks_passed: 0, outputs: 0 },
+}
+
 // What the core has done since faults first changed which instruction came next.
 internal spec data Excursion { cycles: Int, checks_passed: Int, outputs: Int }
 
-internal spec fn Core.excursion(self) -> Excursion { @astray }
+internal spec fn Core.excursion(self) -> Excursion { @past.astray }
 
 // Several faults count as two.
 internal spec fn Core.fault_count(self) -> Int { Int(@strays) }
 
 // It stays true even if later faults put the core back on course.
-internal spec fn Core.has_strayed(self) -> Bool { @astray.cycles > 0 or @pc != @intended }
+internal spec fn Core.has_strayed(self) -> Bool { @past.astray.cycles > 0 or @pc != @past.intended }
 
-// The excursion after one more cycle, which completes this opcode unless it stops the core.
+// The past after one more cycle, which completes this opcode unless it stops the core.
+spec fn Core.past_after(self, completed: Opcode?, next: Address) -> Past {
+  Past {
+    history: @past.history + [@snapshot()],
+    intended: next,
+    astray: @excursion_after(completed),
+  }
+}
+
 spec fn Core.excursion_after(self, completed: Opcode?) -> Excursion {
-  if not @has_strayed() { return @astray }
+  if not @has_strayed() { return @past.astray }
   Excursion {
-    cycles: @astray.cycles + 1,
-    checks_passed: @astray.checks_passed + Int(completed == :check),
-    outputs: @astray.outputs + Int(completed == :output),
+    cycles: @past.astray.cycles + 1,
+    checks_passed: @past.astray.checks_passed + Int(completed == :check),
+    outputs: @past.astray.outputs + Int(completed == :output),
   }
 }
 
@@ -114,7 +127,7 @@ spec fn Core.snapshot(self) -> Snapshot {
 }
 
 // All that the core has been entitled to output, whatever faults struck it.
-pub spec fn Core.checked_outputs(self) -> [u32] { checked_outputs_in(@image, @history) }
+pub spec fn Core.checked_outputs(self) -> [u32] { checked_outputs_in(@image, @past.history) }
 
 // The value of each output that ran straight after a passed check at the address before it.
 spec fn checked_outputs_in(image: Image, history: [Snapshot]) -> [u32] {
@@ -199,9 +212,10 @@ pub fn Core.run(edit self, max_cycles: Size) -> List<u32> {
   // Once the core has strayed, all that it does is part of its excursion.
   claim @has_strayed() == (old self).has_strayed()
   claim if @has_strayed() {
-    @astray.cycles == old @astray.cycles + @cycles - old @cycles
-      and @astray.checks_passed == old @astray.checks_passed + @checks_passed - old @checks_passed
-      and @astray.outputs == old @astray.outputs + result.size
+    @past.astray.cycles == old @past.astray.cycles + @cycles - old @cycles
+      and @past.astray.checks_passed
+        == old @past.astray.checks_passed + @checks_passed - old @checks_passed
+      and @past.astray.outputs == old @past.astray.outputs + result.size
   }
 
   // After one fault, it can't run on for long.
@@ -245,7 +259,8 @@ pub inline fn Core.step(edit self) -> u32? {
 
   // The history leaves out no cycle.
   claim if old @state == :running {
-    @history == old @history + [Snapshot { ..(old self).snapshot(), registers: @registers }]
+    @past.history
+      == old @past.history + [Snapshot { ..(old self).snapshot(), registers: @registers }]
   }
 
   // A restart starts afresh and keeps running, whatever faults have struck. It reads no input.
@@ -350,13 +365,10 @@ inline fn Core.go_on(edit self, instruction: Instruction) {
   proved require if instruction.opcode == :output { @is_cleared() }
 
   proof folding_keeps_apart(instruction, @image.signatures[@pc], @signature)
-  spec astray = @excursion_after(instruction.opcode)
-  @history = proof_only(@history + [@snapshot()])
-  @astray = proof_only(astray)
+  @past = proof_only(@past_after(instruction.opcode, next: @pc + 1))
   @passed_check = if instruction.opcode == :check { @pc } else { none }
   @signature = @image.fold_continuing_at(@pc, @signature)
   @pc += 1
-  @intended = proof_only(@pc)
 }
 
 // This and `stop` return what `step` does, which is no output.
@@ -364,13 +376,10 @@ inline fn Core.jump(edit self, instruction: Instruction) -> u32? {
   proved require @state == :running and @is_at(instruction) and instruction.opcode.jumps
 
   proof folding_keeps_apart(instruction, @image.signatures[@pc], @signature)
-  spec astray = @excursion_after(instruction.opcode)
-  @history = proof_only(@history + [@snapshot()])
-  @astray = proof_only(astray)
+  @past = proof_only(@past_after(instruction.opcode, next: instruction.target))
   @passed_check = none
   @signature = @image.fold_jumping_at(@pc, @signature)
   @pc = instruction.target
-  @intended = proof_only(@pc)
   none
 }
 
@@ -380,9 +389,7 @@ inline fn Core.stop(edit self, state: State) -> u32? {
   proved require if state == :halted { @is_cleared() }
   proved require state != :running and @may_be(state)
 
-  spec astray = @excursion_after(none)
-  @history = proof_only(@history + [@snapshot()])
-  @astray = proof_only(astray)
+  @past = proof_only(@past_after(none, next: @past.intended))
   @state = state
   none
 }
