@@ -256,7 +256,10 @@ proof fn scrambling_is_undone(x: u32) {
   each_step_is_undone(x)
   each_step_is_undone(spread(x))
   each_step_is_undone(spread(x) *% scrambler)
-  each_step_is_undone(spread(spread(x) *% scrambler))  // Kept so that no step is missing.
+
+  // This undoes the second multiplication. The prover finds that unaided, but a reader needs it to
+  // get from the last spread back to the middle one.
+  each_step_is_undone(spread(spread(x) *% scrambler))
   each_step_is_undone(spread(spread(x) *% scrambler) *% scrambler)
 }
 
@@ -267,7 +270,9 @@ proof fn unscrambling_is_undone(x: u32) {
   each_step_is_undone(x)
   each_step_is_undone(spread(x))
   each_step_is_undone(spread(x) *% unscrambler)
-  each_step_is_undone(spread(spread(x) *% unscrambler))  // Kept so that no step is missing.
+
+  // As above, a reader needs this to see the second multiplication undone.
+  each_step_is_undone(spread(spread(x) *% unscrambler))
   each_step_is_undone(spread(spread(x) *% unscrambler) *% unscrambler)
 }
 
