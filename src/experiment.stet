@@ -99,7 +99,7 @@ pub fn Experiment.random_jumps(self, count: Size, seed: Int) -> List<Glitch> {
 // Makes one run in which all of these glitches strike. They may be in any order, and the run is
 // judged from the first that has an effect.
 pub fn Experiment.inject(self, glitches: [Glitch]) -> Trial {
-  spec ended = @run_with(glitches).core
+  spec ended = @run_with(glitches).0.core
   claim result.outputs == ended.checked_outputs()
   claim (result.verdict == :no_effect) == not ended.has_strayed()
   claim (result.verdict is :missed(_)) == (ended.excursion().checks_passed > 0)
@@ -115,8 +115,8 @@ pub fn Experiment.inject(self, glitches: [Glitch]) -> Trial {
   claim if @max_astray is some(most) { ended.excursion().cycles <= most }
   claim keeps_to(@max_astray, result.verdict)
 
-  GlitchedRun { core, outputs, strayed_at } = @run_with(glitches)
-  Trial { verdict: strayed_at.map(progress => @judge(core, progress)) else :no_effect, outputs }
+  (run, outputs) = @run_with(glitches)
+  Trial { verdict: @judge(run), outputs }
 }
 
 // No verdict tells of more cycles than `max_astray`, or blames it for a run that had fewer.
@@ -130,67 +130,34 @@ spec fn keeps_to(max_astray: CycleLimit?, verdict: Verdict) -> Bool {
   }
 }
 
-// How far a run had got at some point.
-data Progress { cycles: Int, checks_passed: Int }
+// The run as it ended, and its outputs.
+fn Experiment.run_with(self, glitches: [Glitch]) -> (Run, List<u32>) {
+  spec ended = result.0
+  claim ended.core.image == @image and result.1 == ended.core.checked_outputs()
+  claim ended.knows_where_it_strayed()
+  claim if glitches.size <= 1 { ended.core.excursion().checks_passed == 0 }
+  claim if ended.strayed_at is not none { @has_ended(ended) }
 
-fn progress_of(core: Core) -> Progress {
-  Progress { cycles: core.cycles, checks_passed: core.checks_passed }
-}
-
-// The core as the run left it, and how far it had got at the first glitch that had an effect.
-data GlitchedRun { core: Core, outputs: List<u32>, strayed_at: Progress? }
-
-fn Experiment.run_with(self, glitches: [Glitch]) -> GlitchedRun {
-  claim result.core.image == @image and result.outputs == result.core.checked_outputs()
-  claim is_where_it_strayed(result.strayed_at, result.core)
-  claim if glitches.size <= 1 { result.core.excursion().checks_passed == 0 }
-  claim if result.strayed_at is some(progress) {
-    end = @end_of_run(progress)
-    result.core.cycles <= end and (result.core.state != :running or result.core.cycles == end)
-  }
-
-  var core = Core(@image, @inputs), outputs = List<u32>(), strayed_at: Progress? = none
-  var end: Int = @max_cycles
+  var run = Run { core: Core(@image, @inputs) }, outputs = List<u32>()
   due = glitches.sorted_by(glitch => glitch.cycle)
   groups = due.chunks_by(glitch => glitch.cycle)
   proof groups_come_in_order(due)
   for at, together in groups {
-    invariant is_where_it_strayed(strayed_at, core)
-    invariant end == if strayed_at is some(progress) { @end_of_run(progress) } else { @max_cycles }
-    invariant if at > 0 and core.state == :running { core.cycles == groups[at - 1][0].cycle }
-    invariant if at == 0 { core.fault_count() == 0 and strayed_at is none }
-    invariant if glitches.size <= 1 { core.fault_count() <= 1 }
-
-    if together[0].cycle >= end { break }
-    outputs += core.run(together[0].cycle - core.cycles)
-    intended = core.pc
-    for struck, glitch in together {
-      invariant if at == 0 { core.fault_count() <= struck }
-
-      core.disturb(glitch.fault)
+    invariant run.knows_where_it_strayed()
+    invariant if at > 0 and run.core.state == :running {
+      run.core.cycles == groups[at - 1][0].cycle
     }
 
-    if core.pc != intended and strayed_at is none {
-      strayed_at = progress_of(core)
-      end = @end_of_run(progress_of(core))
-    }
+    invariant if at == 0 { run.core.fault_count() == 0 and run.strayed_at is none }
+    invariant if glitches.size <= 1 { run.core.fault_count() <= 1 }
+
+    if together[0].cycle >= @end_of(run) { break }
+    outputs += run.advance_to(together[0].cycle)
+    run.strike(together)
   }
 
-  outputs += core.run(end - core.cycles)
-  GlitchedRun { core, outputs, strayed_at }
-}
-
-// How many cycles a run may take in all, if it went astray at this point.
-fn Experiment.end_of_run(self, strayed_at: Progress) -> Int {
-  most = @max_astray else return @max_cycles
-  min(strayed_at.cycles + most, @max_cycles)
-}
-
-spec fn is_where_it_strayed(strayed_at: Progress?, core: Core) -> Bool {
-  progress = strayed_at else return not core.has_strayed()
-  core.has_strayed()
-    and core.excursion().cycles == core.cycles - progress.cycles
-    and core.excursion().checks_passed == core.checks_passed - progress.checks_passed
+  outputs += run.advance_to(@end_of(run))
+  (run, outputs)
 }
 
 // So a running core executes something between one group of glitches and the next.
@@ -212,35 +179,103 @@ pub fn Experiment.inject_each(self, glitches: [Glitch]) -> List<Verdict> {
   var order = List.filled_by(glitches.size, index => index)
   order.sort_by_int(index => glitches[index].cycle)
 
-  // The runs are all alike until their glitches strike, so each is forked from one undisturbed
-  // core.
-  var verdicts = List.filled(glitches.size, Verdict.no_effect), undisturbed = Core(@image, @inputs)
+  // The runs are all alike until their glitches strike, so each is forked from one undisturbed run.
+  var verdicts = List.filled(glitches.size, Verdict.no_effect)
+  var undisturbed = Run { core: Core(@image, @inputs) }
   for index in order {
-    glitch = glitches[index]
-    if glitch.cycle >= @max_cycles { break }
-    _ = undisturbed.run(glitch.cycle - undisturbed.cycles)
+    invariant undisturbed.core.fault_count() == 0 and undisturbed.strayed_at is none
+    invariant verdicts.all(verdict => verdict is not :missed(_))
 
-    var core = copy undisturbed
-    core.disturb(glitch.fault)
-    if core.pc == undisturbed.pc { continue }
-    strayed_at = progress_of(undisturbed)
-    _ = core.run(@end_of_run(strayed_at) - glitch.cycle)
-    verdicts[index] = @judge(core, strayed_at)
+    glitch = glitches[index]
+    if glitch.cycle >= @end_of(undisturbed) { break }
+    _ = undisturbed.advance_to(glitch.cycle)
+
+    var run = Run { core: undisturbed.core }
+    run.strike([glitch])
+    if run.strayed_at is none { continue }
+    _ = run.advance_to(@end_of(run))
+    verdicts[index] = @judge(run)
   }
 
   verdicts
 }
 
-fn Experiment.judge(self, core: Core, strayed_at: Progress) -> Verdict {
-  if core.checks_passed > strayed_at.checks_passed { return :missed(core.state) }
+// A core, and how far it had got at the first glitch that had an effect.
+data Run { core: Core, strayed_at: Progress? = none }
 
-  cycles_astray = core.cycles - strayed_at.cycles
-  match core.state {
+data Progress { cycles: Int, checks_passed: Int }
+
+spec fn Run.knows_where_it_strayed(self) -> Bool {
+  progress = @strayed_at else return not @core.has_strayed()
+  @core.has_strayed()
+    and @core.excursion().cycles == @core.cycles - progress.cycles
+    and @core.excursion().checks_passed == @core.checks_passed - progress.checks_passed
+}
+
+// Goes on to this cycle, unless the core stops first, and returns what it output on the way.
+fn Run.advance_to(edit self, cycle: Int) -> List<u32> {
+  proved require @knows_where_it_strayed()
+  claim @knows_where_it_strayed() and @strayed_at == old @strayed_at
+  claim @core.checked_outputs() == (old @core).checked_outputs() + result
+  claim @core.fault_count() == (old @core).fault_count()
+  claim @core.cycles <= cycle and (@core.state != :running or @core.cycles == cycle)
+
+  // A core that has strayed has then spent a cycle astray, unless it was at this cycle already.
+  claim if @strayed_at is not none {
+    @core.excursion().cycles > 0 or (old @core.state == :running and old @core.cycles == cycle)
+  }
+
+  @core.run(cycle - @core.cycles)
+}
+
+// The glitches share a cycle, so they have no effect if they leave the counter where it was.
+fn Run.strike(edit self, together: [Glitch]) {
+  proved require @knows_where_it_strayed()
+
+  // Otherwise these could undo the last glitches before the core had executed anything astray.
+  proved require @strayed_at is none or @core.excursion().cycles > 0
+  claim @knows_where_it_strayed()
+  claim @core.checked_outputs() == (old @core).checked_outputs()
+  claim if (old @core).fault_count() == 0 { @core.fault_count() <= together.size }
+
+  intended = @core.pc
+  for struck, glitch in together {
+    invariant if (old @core).fault_count() == 0 { @core.fault_count() <= struck }
+
+    @core.disturb(glitch.fault)
+  }
+
+  if @core.pc != intended and @strayed_at is none {
+    @strayed_at = Progress { cycles: @core.cycles, checks_passed: @core.checks_passed }
+  }
+}
+
+// How many cycles the run may take in all.
+fn Experiment.end_of(self, run: Run) -> Int {
+  strayed_at = run.strayed_at else return @max_cycles
+  most = @max_astray else return @max_cycles
+  min(strayed_at.cycles + most, @max_cycles)
+}
+
+spec fn Experiment.has_ended(self, run: Run) -> Bool {
+  run.core.cycles <= @end_of(run)
+    and (run.core.state != :running or run.core.cycles == @end_of(run))
+}
+
+fn Experiment.judge(self, run: Run) -> Verdict {
+  proved require run.knows_where_it_strayed()
+  claim (result is :missed(_)) == (run.core.excursion().checks_passed > 0)
+
+  strayed_at = run.strayed_at else return :no_effect
+  if run.core.checks_passed > strayed_at.checks_passed { return :missed(run.core.state) }
+
+  cycles_astray = run.core.cycles - strayed_at.cycles
+  match run.core.state {
     :halted => :missed(:halted)  // It can only have halted by passing a check.
     :trapped(trap) => :caught(Detection { trap, latency: cycles_astray })
     :out_of_input => :cut_short(Cutoff { limit: :input, cycles_astray })
     :running => {
-      limit: Limit = if core.cycles == @max_cycles { :max_cycles } else { :max_astray }
+      limit: Limit = if run.core.cycles == @max_cycles { :max_cycles } else { :max_astray }
       :cut_short(Cutoff { limit, cycles_astray })
     }
   }
