@@ -41,15 +41,15 @@ pub type Trap = core.Trap
 
 // Injecting glitches.
 pub type Cost = report.Cost
-pub type Cutoff = experiment.Cutoff
+pub type Cutoff = report.Cutoff
 pub type CycleLimit = experiment.CycleLimit
-pub type Detection = experiment.Detection
+pub type Detection = report.Detection
 pub type Experiment = experiment.Experiment
 pub type Glitch = experiment.Glitch
-pub type Limit = experiment.Limit
+pub type Limit = report.Limit
 pub type Summary = report.Summary
-pub type Trial = experiment.Trial
-pub type Verdict = experiment.Verdict
+pub type Trial = report.Trial
+pub type Verdict = report.Verdict
 
 // Lays out a program with its checks, works out the signature that's expected at each address, and
 // adds corrections where routes join. The program starts at its first block.

@@ -1,50 +1,12 @@
 // Injects glitches into runs of a program, and reports which were caught and how quickly.
 
 import random
-import ./core { Core, Fault, State, Trap }
+import ./core { Core, Fault, State }
 import ./image { Image }
-import ./report { Cost }
+import ./report { Cost, Cutoff, Detection, Limit, Trial, Verdict }
 
 // The fault strikes once `cycle` instructions have been executed.
 pub data Glitch { cycle: Size, fault: Fault }
-
-// The latency counts the cycles after the glitch, including the one that trapped.
-pub data Detection { trap: Trap, latency: Int }
-
-// What ran out.
-pub type Limit = input | max_cycles | max_astray
-
-// The cycles are counted as a latency is, so they include one that found no input.
-pub data Cutoff { limit: Limit, cycles_astray: Int }
-
-// A run gets the first of these that fits.
-pub type Verdict =
-  // The glitch came after the run had ended, or sent the core where it was going anyway.
-  | no_effect
-  // A check passed after the core went astray. The run ended in this state, which may be a trap.
-  | missed(State)
-  | caught(Detection)
-  // The core was still astray when the run ended, and might never have been caught.
-  | cut_short(Cutoff)
-
-Verdict is Shown {
-  fn text(self) -> Text {
-    match self {
-      :no_effect => "no effect"
-      :missed(:trapped(trap)) => "missed (trapped later: {trap})"
-      :missed(state) => "missed ({state})"
-      :caught(found) => "caught in {cycles_text(found.latency)} ({found.trap})"
-      :cut_short(cutoff) => {
-        limit = if cutoff.limit == :input { "the input" } else { cutoff.limit.name }
-        "cut short by {limit} after {cycles_text(cutoff.cycles_astray)}"
-      }
-    }
-  }
-}
-
-fn cycles_text(count: Int) -> Text { count.with_noun("cycle", "cycles") }
-
-pub data Trial { verdict: Verdict, outputs: List<u32> }
 
 pub type CycleLimit = Size where it > 0
 

@@ -1,4 +1,4 @@
-import ../arrive { Block, Checks, Operation, assemble }
+import ../arrive { Block, Checks, Operation, Trap, assemble }
 
 // Counts up to its input. With checks only at outputs, that's 0 input, 1 add_constant,
 // 2 branch_equal, 3 jump, 4 check, 5 output, 6 check and 7 halt.

@@ -17,12 +17,14 @@ LatencyBound is Shown {
     match self {
       :bounded(bound) => {
         route = bound.route.map(at => "{at}").join(", ")
-        "at most {bound.cycles.with_noun("cycle", "cycles")}, by the route {route}"
+        "at most {cycles_text(bound.cycles)}, by the route {route}"
       }
       :unbounded(at) => "no bound, since address {at} is on a loop with no check"
     }
   }
 }
+
+pub fn cycles_text(count: Int) -> Text { count.with_noun("cycle", "cycles") }
 
 // Whether a stray core that's here could still be running after this many cycles.
 pub spec fn may_outlast(code: [Instruction], at: Int, cycles: Int) -> Bool {

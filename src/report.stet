@@ -1,6 +1,7 @@
-// What a program's checks cost, and what they catch.
+// What an experiment reports: the checks' cost, each run's verdict, and a summary of many.
 
-import ./experiment { Verdict }
+import ./core { State, Trap }
+import ./latency { cycles_text }
 
 // The size of a program, and the time that an undisturbed run took. Both include the checks.
 // Corrections cost neither, since they ride in the spare operands of jumps and branches.
@@ -17,6 +18,42 @@ pub fn Cost.code_share(self) -> F64 { F64(@checks) / F64(@instructions) }
 
 // The fraction of the run that was spent on checks, from 0 to 1.
 pub fn Cost.time_share(self) -> F64 { F64(@check_cycles) / F64(@cycles) }
+
+// The latency counts the cycles after the glitch, including the one that trapped.
+pub data Detection { trap: Trap, latency: Int }
+
+// What ran out.
+pub type Limit = input | max_cycles | max_astray
+
+// The cycles are counted as a latency is, so they include one that found no input.
+pub data Cutoff { limit: Limit, cycles_astray: Int }
+
+// A run gets the first of these that fits.
+pub type Verdict =
+  // The glitch came after the run had ended, or sent the core where it was going anyway.
+  | no_effect
+  // A check passed after the core went astray. The run ended in this state, which may be a trap.
+  | missed(State)
+  | caught(Detection)
+  // The core was still astray when the run ended, and might never have been caught.
+  | cut_short(Cutoff)
+
+Verdict is Shown {
+  fn text(self) -> Text {
+    match self {
+      :no_effect => "no effect"
+      :missed(:trapped(trap)) => "missed (trapped later: {trap})"
+      :missed(state) => "missed ({state})"
+      :caught(found) => "caught in {cycles_text(found.latency)} ({found.trap})"
+      :cut_short(cutoff) => {
+        limit = if cutoff.limit == :input { "the input" } else { cutoff.limit.name }
+        "cut short by {limit} after {cycles_text(cutoff.cycles_astray)}"
+      }
+    }
+  }
+}
+
+pub data Trial { verdict: Verdict, outputs: List<u32> }
 
 // How many glitches got each verdict. The latencies are of those that were caught.
 pub data Summary {

@@ -1,5 +1,3 @@
-import ./experiment { Cutoff, Detection }
-
 test "only the glitches that were caught have a latency" {
   summary = Summary.of([
     :caught(Detection { trap: :wrong_signature, latency: 4 }),
