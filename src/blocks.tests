@@ -1,4 +1,4 @@
-import ../tests/programs { Shape, sample }
+import ../tests/helpers/samples { Shape, sample }
 
 const is_low: Condition = :less(:r1, :r2)
 

@@ -1,5 +1,5 @@
 import ../arrive { Block, Checks, assemble }
-import ../tests/programs { Shape, quiet_sample }
+import ../tests/helpers/samples { Shape, quiet_sample }
 import ./routes { flows_of }
 
 // How many checks the first plan adds by itself.

@@ -1,4 +1,4 @@
-import ../tests/programs { Shape, huge_sample, sample }
+import ../tests/helpers/samples { Shape, huge_sample, sample }
 import ./blocks { Block, place }
 
 const countdown: List<Block> = [

@@ -1,5 +1,5 @@
 import ../arrive { Block, assemble }
-import ../tests/programs { summing, with_exit }
+import ../tests/helpers/programs { summing, with_exit }
 import ./routes { flows_of, legal_routes }
 
 fn depths(program: [Block]) -> List<Int> {

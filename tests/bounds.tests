@@ -1,10 +1,11 @@
 // The latency bound of an image.
 
-import arrive {
-  Address, Block, Bound, Checks, Experiment, Glitch, Instruction, LatencyBound, assemble,
-}
+import arrive { Block, Bound, Checks, Experiment, LatencyBound, assemble }
 import ../demo/relay
-import ./programs { Shape, quiet_sample, sample, summing, then_halt }
+import ./helpers/glitches { expect_none_astray_past }
+import ./helpers/plain_routes { plain_bound }
+import ./helpers/programs { summing, then_halt }
+import ./helpers/samples { Shape, quiet_sample, sample }
 
 fn bound(program: [Block], checks: Checks) -> LatencyBound {
   assemble(program, checks).latency_bound()
@@ -34,51 +35,6 @@ test "a bound says what it is" {
   expect "{bound(summing, :outputs)}" == "no bound, since address 1 is on a loop with no check"
 }
 
-// Where a stray core may be in the next cycle, lowest first.
-pub fn plain_steps(code: [Instruction], at: Int) -> List<Int> {
-  target = Int(code[at].target)
-  match code[at].opcode {
-    :check | :output | :halt => []
-    :jump => [target]
-    :restart => [0]
-    :branch_equal | :branch_less => [min(at + 1, target), max(at + 1, target)]
-    else => [at + 1]
-  }
-}
-
-fn is_on_unchecked_loop(code: [Instruction], at: Int) -> Bool {
-  var seen = Set<Int>(), waiting = plain_steps(code, at)
-  while waiting.pop() is some(next) {
-    if seen.add(next) { waiting += plain_steps(code, next) }
-  }
-
-  seen.has(at)
-}
-
-fn plain_bound(code: [Instruction]) -> LatencyBound {
-  addresses = List.filled_by(code.size, at => at)
-  if addresses.find_where(at => is_on_unchecked_loop(code, at)) is some(at) {
-    return :unbounded(u16(at))
-  }
-
-  // All routes grow by a cycle at a time, and stay in order. Of those that meet, the first goes on.
-  var routes: List<List<Address>> = addresses.map(at => [u16(at)])
-  loop {
-    var longer = List<List<Address>>(), reached = Set<Int>()
-    for route in routes {
-      for next in plain_steps(code, route[route.size - 1]) {
-        if reached.add(next) { longer.push(route + [u16(next)]) }
-      }
-    }
-
-    if longer.is_empty() {
-      return :bounded(Bound { cycles: routes[0].size, route: routes[0] })
-    }
-
-    routes = longer
-  }
-}
-
 test "any program's bound is the one that a plain search finds" (seed: u64, checks: Checks) {
   shape = each(Shape.all)
   for drawn in [sample(seed, shape), quiet_sample(seed, shape)] {
@@ -97,15 +53,4 @@ test "no single glitch stays astray for longer than the bound" (seed: u64, check
 
   glitches = experiment.every_skip() + experiment.random_jumps(200, seed: 1)
   expect_none_astray_past(cycles, experiment, glitches)
-}
-
-pub fn expect_none_astray_past(cycles: Int, experiment: Experiment, glitches: [Glitch]) {
-  for verdict in experiment.inject_each(glitches) {
-    expect match verdict {
-      :no_effect => true
-      :missed(_) => false
-      :caught(detection) => detection.latency <= cycles
-      :cut_short(cutoff) => cutoff.cycles_astray <= cycles
-    }
-  }
 }

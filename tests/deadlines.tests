@@ -1,17 +1,14 @@
 // Assembling with a deadline.
 
 import arrive {
-  Block, Bound, Checks, Detection, Exit, Experiment, Glitch, Image, Instruction, Operation,
-  ProgramError, assemble,
+  Block, Bound, Checks, Detection, Exit, Experiment, Glitch, Operation, ProgramError, assemble,
 }
 import random
 import ../demo/relay
-import ./bounds { expect_none_astray_past, plain_steps }
-import ./programs { Shape, adds, quiet_sample, reached_blocks, sample, summing, then_halt }
-
-pub fn opcodes(image: Image) -> Text { image.code.map(each_one => each_one.opcode.name).join(" ") }
-
-pub fn size_and_checks(image: Image) -> (Int, Int) { (image.code.size, image.check_count()) }
+import ./helpers/glitches { expect_none_astray_past }
+import ./helpers/plain_routes { expect_just_enough_checks }
+import ./helpers/programs { adds, opcodes, size_and_checks, summing, then_halt }
+import ./helpers/samples { Shape, quiet_sample, reached_blocks, sample }
 
 fn block_for_each(body: [Operation]) -> List<Block> {
   blocks = List.filled_by(body.size, at => {
@@ -99,51 +96,6 @@ test "a deadline below 2 is refused, even where it would be met" {
   expect assemble([], deadline: deadline) fails :deadline_too_short(deadline)
   expect "{ProgramError.deadline_too_short(1)}"
     == "a deadline of 1 is too short, since 2 cycles is the least"
-}
-
-// The addresses of the added checks. It expects the rest to be the code as it was, with each jump
-// going to the same instruction or to the check that was added before it.
-fn added_checks(before: [Instruction], after: [Instruction]) -> List<Int> {
-  var added = List<Int>(), entrances = List<Int>(), kept = List<Instruction>()
-  for at, instruction in after {
-    if entrances.size == kept.size { entrances.push(at) }
-    if instruction.opcode == :check and before[kept.size].opcode != :check {
-      added.push(at)
-    } else {
-      kept.push(unsigned(instruction))
-    }
-  }
-
-  expect kept == before.map(instruction => {
-    target = if instruction.opcode.jumps { u16(entrances[instruction.target]) } else { 0 }
-    Instruction { ..unsigned(instruction), target }
-  })
-
-  added
-}
-
-fn unsigned(instruction: Instruction) -> Instruction {
-  is_signed = instruction.opcode.jumps or instruction.opcode == :check
-  if is_signed { Instruction { ..instruction, operand: 0 } } else { instruction }
-}
-
-// Whether some route is still going after the deadline, if the check at `left_out` weren't there.
-fn misses(code: [Instruction], deadline: Int, left_out: Int? = none) -> Bool {
-  var places = Set.of(List.filled_by(code.size, at => at))
-  for _ in 0..deadline {
-    steps = places.keys().flat_map(at => plain_steps(code, at))
-    places = Set.of(steps.map(at => if at == left_out { at + 1 } else { at }))
-  }
-
-  not places.is_empty()
-}
-
-pub fn expect_just_enough_checks(program: [Block], checks: Checks, deadline: Int) {
-  code = assemble(program, checks, deadline).code
-  expect not misses(code, deadline)
-  for at in added_checks(assemble(program, checks).code, code) {
-    expect misses(code, deadline, left_out: at)
-  }
 }
 
 test "any program meets its deadline by added checks alone, and needs each of them" (seed: u64) {

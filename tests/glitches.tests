@@ -1,9 +1,9 @@
 import arrive {
-  Checks, Core, Cost, Cutoff, CycleLimit, Detection, Experiment, Fault, Glitch, Instruction, Limit,
-  State, Trial, Verdict, assemble,
+  Checks, Core, Cost, Cutoff, CycleLimit, Detection, Experiment, Glitch, Instruction, Limit, State,
+  Trial, Verdict, assemble,
 }
 import random
-import ./programs { Shape, deadlines, quiet_sample, sample }
+import ./helpers/samples { Shape, deadlines, quiet_sample, sample }
 
 const max_cycles = 300
 

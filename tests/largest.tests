@@ -1,6 +1,6 @@
 import arrive { Block, Bound, Checks, Detection, Experiment, Glitch, Operation, assemble }
 import random
-import ./programs { adds, then_halt, with_exit }
+import ./helpers/programs { adds, then_halt, with_exit }
 
 test "a chain of blocks that fills the memory runs to its last address" {
   set_time_limit(120s)

@@ -2,8 +2,10 @@
 
 import arrive { Block, Checks, Exit, Experiment, Image, Operation, Register, assemble }
 import random { Rng }
-import ./deadlines { expect_just_enough_checks, opcodes, size_and_checks }
-import ./programs { adds, ordinary_switch, starting_with, summing, with_exit }
+import ./helpers/plain_routes { expect_just_enough_checks }
+import ./helpers/programs {
+  adds, opcodes, ordinary_switch, size_and_checks, starting_with, summing, with_exit,
+}
 
 // Each case has a marked check, and they all join in a block that has five adds and an output.
 fn checked_switch(name: Str, cases: Size, exit: Exit) -> List<Block> {

@@ -3,7 +3,8 @@
 import arrive { Block, Checks, Instruction, Operation, assemble }
 import random
 import ../demo/relay
-import ./programs { Shape, adds, deadlines, reached_blocks, rough_sample, with_exit }
+import ./helpers/programs { adds, with_exit }
+import ./helpers/samples { Shape, deadlines, reached_blocks, rough_sample }
 
 fn refusal(program: [Block], checks: Checks = :loops, deadline: Int? = none) -> Text? {
   _ = assemble(program, checks, deadline) catch e { return "{e}" }

@@ -5,8 +5,9 @@ import arrive {
   assemble,
 }
 import ../demo/relay
-import ./bounds { expect_none_astray_past }
-import ./programs { Shape, deadlines, sample, summing, with_exit }
+import ./helpers/glitches { expect_none_astray_past }
+import ./helpers/programs { summing, with_exit }
+import ./helpers/samples { Shape, deadlines, sample }
 
 const summing_again: List<Block> = with_exit(summing, "done", :restart)
 const only_restarts: List<Block> = [Block { name: "start", exit: :restart }]

@@ -2,7 +2,7 @@
 // addresses.
 
 import arrive { Core, Detection, Experiment, Glitch, Trial, assemble }
-import ./programs { ordinary_switch }
+import ./helpers/programs { ordinary_switch }
 
 fn switch(codes: [u32], input: u32) -> Experiment {
   Experiment(assemble(ordinary_switch(codes), :loops), [input], max_cycles: 100)

@@ -1,5 +1,5 @@
 import arrive { Block, Checks, Core, Register, State, assemble }
-import ./programs { Shape, deadlines, sample }
+import ./helpers/samples { Shape, deadlines, sample }
 
 data Meaning { outputs: List<u32>, state: State }
 

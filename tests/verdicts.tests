@@ -4,7 +4,7 @@ import arrive {
   Block, Checks, Cutoff, CycleLimit, Detection, Experiment, Glitch, Summary, Trial, assemble,
 }
 import ../demo/relay
-import ./programs { summing, with_exit }
+import ./helpers/programs { summing, with_exit }
 
 fn sum_to(last: u32, checks: Checks) -> Experiment {
   Experiment(assemble(summing, checks), [last], max_cycles: 1000)
