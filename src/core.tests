@@ -1,9 +1,8 @@
 import ../arrive { Block, Checks, Operation, assemble }
-
-fn straight(body: [Operation]) -> Image { assemble([Block { name: "start", body, exit: :halt }]) }
+import ../tests/helpers/programs { then_halt }
 
 fn result_of(operation: Operation, left: u32, right: u32) -> u32 {
-  image = straight([:input(:r1), :input(:r15), operation, :output(:r1)])
+  image = assemble(then_halt([:input(:r1), :input(:r15), operation, :output(:r1)]))
   inputs = [left, right]
   var core = Core(image, inputs)
   core.run(100)[0]
@@ -25,8 +24,13 @@ test "arithmetic is unsigned, and wraps" {
 
 test "the last word of memory can be used, and the next one traps" {
   outside = each(Operation.load(:r3, :r2, 6), Operation.store(:r3, :r2, 6))
-  image =
-    straight([:set(:r2, 250), :store(:r2, :r2, 5), :load(:r3, :r0, 255), :output(:r3), outside])
+  image = assemble(then_halt([
+    :set(:r2, 250),
+    :store(:r2, :r2, 5),
+    :load(:r3, :r0, 255),
+    :output(:r3),
+    outside,
+  ]))
   var core = Core(image)
   expect core.run(100) == [250]
   expect core.state == :trapped(:outside_memory) and core.pc == 5
@@ -34,21 +38,21 @@ test "the last word of memory can be used, and the next one traps" {
 
 test "an address is the whole of its register plus the whole of its constant, and wraps" {
   outside = each(Operation.load(:r3, :r0, 1 << 31), Operation.store(:r3, :r0, 1 << 31))
-  image = straight([
+  image = assemble(then_halt([
     :set(:r2, 9),
     :store(:r2, :r2, 0xffff_ffff),
     :set(:r4, 0xffff_0008),
     :load(:r3, :r4, 0x1_0000),
     :output(:r3),
     outside,
-  ])
+  ]))
   var core = Core(image)
   expect core.run(100) == [9]
   expect core.state == :trapped(:outside_memory) and core.pc == 6
 }
 
 test "a run can be paused, and a halted core does nothing" {
-  image = straight([:set(:r1, 7), :output(:r1)])
+  image = assemble(then_halt([:set(:r1, 7), :output(:r1)]))
   var core = Core(image)
   expect core.run(2) == [] and core.state == :running
   expect core.step() == 7
@@ -71,7 +75,7 @@ const two_outputs: List<Operation> = [:set(:r1, 7), :add(:r1, :r1), :output(:r1)
 
 // Returns all of the outputs, how the run ended, and where.
 fn disturbed(cycle: Size, faults: [Fault]) -> (List<u32>, State, Address) {
-  image = straight(two_outputs)
+  image = assemble(then_halt(two_outputs))
   var core = Core(image)
   var outputs = core.run(cycle)
   for fault in faults { core.disturb(fault) }
@@ -87,7 +91,7 @@ test "a skipped or repeated instruction fails the next check" {
 }
 
 test "a check that traps still takes its cycle" {
-  image = straight(two_outputs)
+  image = assemble(then_halt(two_outputs))
   var core = Core(image)
   core.disturb(:skip)
   expect core.run(100) == [] and core.cycles == 2 and core.check_cycles == 1

@@ -1,4 +1,5 @@
 import ../arrive { Block, Checks, Operation, Trap, assemble }
+import ../tests/helpers/programs { then_halt }
 
 // Counts up to its input. With checks only at outputs, that's 0 input, 1 add_constant,
 // 2 branch_equal, 3 jump, 4 check, 5 output, 6 check and 7 halt.
@@ -68,7 +69,7 @@ test "latency is counted from the first glitch that has an effect" {
 
 test "every glitch of a long burst strikes" {
   body = List.filled(1000, Operation.add_constant(:r1, 1)) + [Operation.output(:r1)]
-  image = assemble([Block { name: "start", body, exit: :halt }], :outputs)
+  image = assemble(then_halt(body), :outputs)
   experiment = Experiment(image, [], max_cycles: 2000)
 
   // Each skip is made up for by a jump back, which runs an instruction just like the skipped one.

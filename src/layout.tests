@@ -1,3 +1,5 @@
+import ../arrive { assemble }
+import ../tests/helpers/programs { adds, opcodes, then_halt }
 import ../tests/helpers/samples { Shape, huge_sample, sample }
 import ./blocks { Block, place }
 
@@ -11,17 +13,14 @@ const countdown: List<Block> = [
   Block { name: "done", body: [:output(:r2)], exit: :halt },
 ]
 
-fn opcodes(program: [Block], checks: Checks) -> Text {
-  lay_out(place(program), checks).map(each_one => each_one.opcode.name).join(" ")
-}
-
 test "each policy puts its checks where it says" {
-  expect opcodes(countdown, :outputs) == "input add_constant branch_less check output check halt"
-  expect opcodes(countdown, :loops)
+  expect opcodes(assemble(countdown, :outputs))
+    == "input add_constant branch_less check output check halt"
+  expect opcodes(assemble(countdown, :loops))
     == "input add_constant check branch_less check output check halt"
-  expect opcodes(countdown, :blocks)
+  expect opcodes(assemble(countdown, :blocks))
     == "input check add_constant check branch_less check output check halt"
-  expect opcodes(countdown, :instructions)
+  expect opcodes(assemble(countdown, :instructions))
     == "check input check add_constant check branch_less check output check halt"
 }
 
@@ -98,10 +97,8 @@ test "a branch is linked to the start of its block" {
 }
 
 test "a marked check is kept, and serves the output after it" {
-  program = [
-    Block { name: "start", body: [:check, :input(:r1), :check, :output(:r1)], exit: :halt },
-  ]
-  expect opcodes(program, each(Checks.all)) == "check input check output check halt"
+  program = then_halt([:check, :input(:r1), :check, :output(:r1)])
+  expect opcodes(assemble(program, each(Checks.all))) == "check input check output check halt"
 }
 
 test "an output that starts a block doesn't rely on the block before it" {
@@ -110,14 +107,10 @@ test "an output that starts a block doesn't rely on the block before it" {
     Block { name: "again", body: [:output(:r1)], exit: :jump("again") },
   ]
 
-  expect opcodes(program, :outputs) == "check check output jump"
-}
-
-fn straight_line(size: Size) -> List<Block> {
-  [Block { name: "start", body: List.filled(size, Operation.add(:r1, :r2)), exit: :halt }]
+  expect opcodes(assemble(program, :outputs)) == "check check output jump"
 }
 
 test "a program may fill the memory, counting its checks, but no more" {
-  expect lay_out(place(straight_line(65_534)), :outputs).size == 65_536
-  expect lay_out(place(straight_line(65_535)), :outputs) fails :too_large(65_537)
+  expect lay_out(place(then_halt(adds(65_534))), :outputs).size == 65_536
+  expect lay_out(place(then_halt(adds(65_535))), :outputs) fails :too_large(65_537)
 }

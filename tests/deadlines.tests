@@ -7,16 +7,8 @@ import random
 import ../demo/relay
 import ./helpers/glitches { expect_none_astray_past }
 import ./helpers/plain_routes { expect_just_enough_checks }
-import ./helpers/programs { adds, opcodes, size_and_checks, summing, then_halt }
+import ./helpers/programs { adds, block_for_each, opcodes, size_and_checks, summing, then_halt }
 import ./helpers/samples { Shape, quiet_sample, reached_blocks, sample }
-
-fn block_for_each(body: [Operation]) -> List<Block> {
-  blocks = List.filled_by(body.size, at => {
-    Block { name: "b{at}", body: [body[at]], exit: :jump("b{at + 1}") }
-  })
-
-  blocks + [Block { name: "b{body.size}", exit: :halt }]
-}
 
 test "README.md's example meets its deadline" {
   expect assemble(summing, checks: :loops, deadline: 3).latency_bound()

@@ -1,17 +1,10 @@
 import arrive { Block, Bound, Checks, Detection, Experiment, Glitch, Operation, assemble }
 import random
-import ./helpers/programs { adds, then_halt, with_exit }
+import ./helpers/programs { adds, block_for_each, then_halt, with_exit }
 
 test "a chain of blocks that fills the memory runs to its last address" {
   set_time_limit(120s)
-  count = 65_534
-  var program = List.filled_by(count, index => Block {
-    name: "b{index}",
-    body: [:add_constant(:r1, 1)],
-    exit: :jump("b{index + 1}"),
-  })
-
-  program.push(Block { name: "b{count}", exit: :halt })
+  program = block_for_each(adds(65_534))
   experiment = Experiment(assemble(program), [], max_cycles: 200_000)
   expect experiment.final_state == :halted and experiment.cost.cycles == 65_536
 
@@ -48,7 +41,7 @@ test "a ring of any size has one check, which catches a skip" {
 // A check folds the signature into itself, so a long run of them could fall into a cycle.
 test "a memory that's full of checks can be signed" {
   set_time_limit(120s)
-  program = [Block { name: "start", body: List.filled(65_535, Operation.check), exit: :halt }]
+  program = then_halt(List.filled(65_535, Operation.check))
   experiment = Experiment(assemble(program), [], max_cycles: 200_000)
   expect experiment.final_state == :halted and experiment.cost.check_cycles == 65_535
 }

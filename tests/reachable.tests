@@ -3,7 +3,7 @@
 import arrive { Block, Checks, Instruction, Operation, assemble }
 import random
 import ../demo/relay
-import ./helpers/programs { adds, with_exit }
+import ./helpers/programs { adds, then_halt, with_exit }
 import ./helpers/samples { Shape, deadlines, reached_blocks, rough_sample }
 
 fn refusal(program: [Block], checks: Checks = :loops, deadline: Int? = none) -> Text? {
@@ -14,11 +14,8 @@ fn refusal(program: [Block], checks: Checks = :loops, deadline: Int? = none) -> 
 fn cut_off(name: Str) -> Text { "the block \"{name}\" can't be reached from the first" }
 
 fn with_an_island(count: Size) -> List<Block> {
-  [
-    Block { name: "start", body: adds(count), exit: :halt },
-    Block { name: "b", exit: :jump("a") },
-    Block { name: "a", exit: :jump("b") },
-  ]
+  island = [Block { name: "b", exit: :jump("a") }, Block { name: "a", exit: :jump("b") }]
+  then_halt(adds(count)) + island
 }
 
 test "a relay that can't get to its trip is refused" {

@@ -1,10 +1,10 @@
 // What's reported of runs that get past a check, and of runs that end before they reach one.
 
 import arrive {
-  Block, Checks, Cutoff, CycleLimit, Detection, Experiment, Glitch, Summary, Trial, assemble,
+  Checks, Cutoff, CycleLimit, Detection, Experiment, Glitch, Summary, Trial, assemble,
 }
 import ../demo/relay
-import ./helpers/programs { summing, with_exit }
+import ./helpers/programs { summing, then_halt, with_exit }
 
 fn sum_to(last: u32, checks: Checks) -> Experiment {
   Experiment(assemble(summing, checks), [last], max_cycles: 1000)
@@ -16,14 +16,7 @@ fn small(
   max_cycles: CycleLimit = 100,
   max_astray: CycleLimit? = none,
 ) -> Experiment {
-  program = [
-    Block {
-      name: "start",
-      body: [:add_constant(:r1, 1), :add_constant(:r1, 1), :output(:r1), :input(:r2)],
-      exit: :halt,
-    },
-  ]
-
+  program = then_halt([:add_constant(:r1, 1), :add_constant(:r1, 1), :output(:r1), :input(:r2)])
   Experiment(assemble(program), inputs, max_cycles, max_astray)
 }
 
@@ -64,7 +57,7 @@ test "a check counts in the very last cycle, and not before it has run" {
 }
 
 test "a program's own bad load catches a glitch like any other trap" {
-  program = [Block { name: "start", body: [:set(:r1, 1), :load(:r2, :r0, 256)], exit: :halt }]
+  program = then_halt([:set(:r1, 1), :load(:r2, :r0, 256)])
   experiment = Experiment(assemble(program), [], max_cycles: 100)
   expect experiment.final_state == :trapped(:outside_memory)
   expect experiment.inject([Glitch { cycle: 0, fault: :skip }]).verdict

@@ -51,6 +51,15 @@ pub fn then_halt(take body: List<Operation>) -> List<Block> {
   [Block { name: "start", body, exit: :halt }]
 }
 
+// A chain of blocks with one operation each, and then one that halts.
+pub fn block_for_each(body: [Operation]) -> List<Block> {
+  blocks = List.filled_by(body.size, at => {
+    Block { name: "b{at}", body: [body[at]], exit: :jump("b{at + 1}") }
+  })
+
+  blocks + [Block { name: "b{body.size}", exit: :halt }]
+}
+
 pub fn opcodes(image: Image) -> Text { image.code.map(each_one => each_one.opcode.name).join(" ") }
 
 pub fn size_and_checks(image: Image) -> (Int, Int) { (image.code.size, image.check_count()) }
