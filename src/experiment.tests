@@ -1,4 +1,5 @@
-import ../arrive { Block, Checks, Operation, Trap, assemble }
+import ../arrive { Block, Checks, Operation, assemble }
+import ../tests/helpers/glitches { caught, cut_short, jump_at, silently_caught, skip_at }
 import ../tests/helpers/programs { then_halt }
 
 // Counts up to its input. With checks only at outputs, that's 0 input, 1 add_constant,
@@ -19,14 +20,6 @@ fn count_to(last: u32, checks: Checks, max_cycles: CycleLimit) -> Experiment {
 
 fn count_to_three(checks: Checks) -> Experiment { count_to(3, checks, max_cycles: 100) }
 
-fn skip_at(cycle: Size) -> Glitch { Glitch { cycle, fault: :skip } }
-
-fn caught(trap: Trap, latency: Int) -> Verdict { :caught(Detection { trap, latency }) }
-
-fn cut_short(limit: Limit, cycles_astray: Int) -> Verdict {
-  :cut_short(Cutoff { limit, cycles_astray })
-}
-
 test "a run with no glitches is the undisturbed one" {
   experiment = count_to_three(:outputs)
   expect experiment.outputs == [3] and experiment.final_state == :halted
@@ -39,8 +32,8 @@ test "verdicts come in the order of their glitches" {
     skip_at(9),
     skip_at(1),
     skip_at(13),
-    Glitch { cycle: 1, fault: :jump(0) },
-    Glitch { cycle: 1, fault: :jump(1) },
+    jump_at(1, to: 0),
+    jump_at(1, to: 1),
     skip_at(1 << 56),
   ]
 
@@ -60,11 +53,10 @@ test "a loop that overshoots its end is only caught if it has a check" {
 }
 
 test "latency is counted from the first glitch that has an effect" {
-  undone = [skip_at(0), Glitch { cycle: 0, fault: :jump(0) }]
-  burst = [Glitch { cycle: 5, fault: :jump(5) }, skip_at(1), undone[0], undone[1]]
+  undone = [skip_at(0), jump_at(0, to: 0)]
+  burst = [jump_at(5, to: 5), skip_at(1), undone[0], undone[1]]
   expect count_to_three(:outputs).inject(undone) == Trial { verdict: :no_effect, outputs: [3] }
-  expect count_to_three(:outputs).inject(burst)
-    == Trial { verdict: caught(:unchecked, 5), outputs: [] }
+  expect count_to_three(:outputs).inject(burst) == silently_caught(:unchecked, 5)
 }
 
 test "every glitch of a long burst strikes" {
@@ -74,12 +66,11 @@ test "every glitch of a long burst strikes" {
 
   // Each skip is made up for by a jump back, which runs an instruction just like the skipped one.
   burst = List.filled_by(1000, cycle => {
-    Glitch { cycle, fault: if cycle % 2 == 0 { :skip } else { :jump(u16(cycle)) } }
+    if cycle % 2 == 0 { skip_at(cycle) } else { jump_at(cycle, to: cycle) }
   })
 
   expect experiment.inject(burst) == Trial { verdict: :missed(:halted), outputs: [1000] }
-  expect experiment.inject(burst[..999])
-    == Trial { verdict: caught(:wrong_signature, 1000), outputs: [] }
+  expect experiment.inject(burst[..999]) == silently_caught(:wrong_signature, 1000)
 }
 
 test "a check in a loop costs one instruction, and a cycle on each trip" {

@@ -1,11 +1,13 @@
+import ../tests/helpers/glitches { caught, cut_short }
+
 test "only the glitches that were caught have a latency" {
   summary = Summary.of([
-    :caught(Detection { trap: :wrong_signature, latency: 4 }),
+    caught(:wrong_signature, 4),
     :missed(:running),
     :no_effect,
-    :cut_short(Cutoff { limit: :input, cycles_astray: 50 }),
-    :cut_short(Cutoff { limit: :max_cycles, cycles_astray: 60 }),
-    :caught(Detection { trap: :unchecked, latency: 1 }),
+    cut_short(:input, 50),
+    cut_short(:max_cycles, 60),
+    caught(:unchecked, 1),
   ])
 
   expect summary == Summary {
@@ -22,11 +24,7 @@ test "only the glitches that were caught have a latency" {
 
 test "the worst latency is the longest, wherever it comes" {
   latencies = each([9, 2, 4], [2, 9, 4], [2, 4, 9])
-  summary = Summary.of(latencies.map(latency => Verdict.caught(Detection {
-    trap: :wrong_signature,
-    latency,
-  })))
-
+  summary = Summary.of(latencies.map(latency => caught(:wrong_signature, latency)))
   expect summary.worst_latency == 9 and summary.mean_latency() == 5.0
 }
 

@@ -5,7 +5,7 @@ import arrive {
 }
 import random
 import ../demo/relay
-import ./helpers/glitches { expect_none_astray_past }
+import ./helpers/glitches { every_glitch, expect_none_astray_past, jump_at, skip_at }
 import ./helpers/plain_routes { expect_just_enough_checks }
 import ./helpers/programs { adds, block_for_each, opcodes, size_and_checks, summing, then_halt }
 import ./helpers/samples { Shape, quiet_sample, reached_blocks, sample }
@@ -33,12 +33,7 @@ test "the relay catches every glitch within each deadline" {
   image = assemble(relay.program, each(Checks.all), deadline)
   experiment = Experiment(image, relay.readings(100), max_cycles: 10_000)
   expect experiment.outputs == [1, 0]
-
-  // Every address past the end is alike, so the first and the last stand for them all.
-  skips = experiment.every_skip()
-  addresses = List.filled_by(image.code.size + 1, at => u16(at)) + [u16.max_value()]
-  jumps = addresses.flat_map(at => skips.map(skip => Glitch { ..skip, fault: :jump(at) }))
-  expect_none_astray_past(deadline, experiment, skips + jumps)
+  expect_none_astray_past(deadline, experiment, every_glitch(experiment))
 }
 
 test "ten adds need three more checks for a deadline of 4, in one block or in many" {
@@ -156,7 +151,7 @@ test "any program catches its glitches within its deadline" (seed: u64, checks: 
 
 test "a burst can outlast the deadline, by skipping the check" {
   experiment = Experiment(assemble(relay.program, deadline: 7), relay.readings(100), 10_000)
-  burst = [9, 15].map(cycle => Glitch { cycle, fault: :skip })
+  burst = [9, 15].map(cycle => skip_at(cycle))
   expect experiment.inject(burst[..1]).verdict is :caught(Detection { latency: 7, .. })
   expect experiment.inject(burst).verdict is :caught(Detection { latency: 12, .. })
 }
@@ -172,14 +167,11 @@ test "any burst is missed, or ends within the deadline of its last glitch" (
   for _ in 0..20 {
     // The first is a skip, so it has an effect if the core is still running.
     first = rng.below(experiment.cost.cycles)
-    var burst: List<Glitch> = [Glitch { cycle: first, fault: :skip }], last = first
+    var burst: List<Glitch> = [skip_at(first)], last = first
     for _ in 0..1 + rng.below(4) {
       last += 1 + rng.below(deadline)
-      address = u16(rng.below(experiment.image.code.size))
-      burst.push(Glitch {
-        cycle: last,
-        fault: if rng.chance(0.5) { :skip } else { :jump(address) },
-      })
+      address = rng.below(experiment.image.code.size)
+      burst.push(if rng.chance(0.5) { skip_at(last) } else { jump_at(last, to: address) })
     }
 
     expect match experiment.inject(burst).verdict {

@@ -3,6 +3,7 @@ import arrive {
   Trial, Verdict, assemble,
 }
 import random
+import ./helpers/glitches { jump_at, skip_at }
 import ./helpers/samples { Shape, deadlines, quiet_sample, sample }
 
 const max_cycles = 300
@@ -116,8 +117,8 @@ fn any_glitches(seed: u64, experiment: Experiment, count: Size) -> List<Glitch> 
   List.filled_by(count, _ => {
     cycles = [rng.below(4), rng.below(40), rng.below(max_cycles), max_cycles - 3 + rng.below(6)]
     cycle = cycles[rng.below(4)]
-    address = u16(rng.below(experiment.image.code.size + 2))
-    Glitch { cycle, fault: if rng.chance(0.3) { :skip } else { :jump(address) } }
+    address = rng.below(experiment.image.code.size + 2)
+    if rng.chance(0.3) { skip_at(cycle) } else { jump_at(cycle, to: address) }
   })
 }
 
@@ -161,10 +162,7 @@ test "so does a burst that gets past a check" (seed: u64, checks: Checks, count:
   var core = Core(experiment.image, experiment.inputs)
   while core.state == :running and core.cycles < 40 {
     if code.find_last_where(other => other == code[core.pc]) is some(twin) and twin != core.pc {
-      detour = [
-        Glitch { cycle: core.cycles, fault: :jump(u16(twin)) },
-        Glitch { cycle: core.cycles + 1, fault: :jump(core.pc + 1) },
-      ]
+      detour = [jump_at(core.cycles, to: twin), jump_at(core.cycles + 1, to: core.pc + 1)]
 
       glitches = detour + any_glitches(seed, experiment, count % 3)
       expect experiment.inject(glitches) == plain_trial(experiment, glitches)
@@ -249,7 +247,7 @@ test "with checks in its loops, a stray jump to any address is soon caught" (see
     else => size + 2
   }
 
-  jumps = List.filled_by(size + 1, at => Glitch { cycle: cycle % 50, fault: :jump(u16(at)) })
+  jumps = List.filled_by(size + 1, at => jump_at(cycle % 50, to: at))
   for verdict in experiment.inject_each(jumps) {
     expect verdict is :no_effect or (verdict is :caught(detection) and detection.latency <= limit)
   }

@@ -1,5 +1,6 @@
-import arrive { Block, Bound, Checks, Detection, Experiment, Glitch, Operation, assemble }
+import arrive { Block, Bound, Checks, Experiment, Operation, assemble }
 import random
+import ./helpers/glitches { caught, skip_at }
 import ./helpers/programs { adds, block_for_each, then_halt, with_exit }
 
 test "a chain of blocks that fills the memory runs to its last address" {
@@ -9,8 +10,8 @@ test "a chain of blocks that fills the memory runs to its last address" {
   expect experiment.final_state == :halted and experiment.cost.cycles == 65_536
 
   // Skipping the halt wraps the counter round, and the whole program runs again before its check.
-  trial = experiment.inject([Glitch { cycle: 65_535, fault: :skip }])
-  expect trial.verdict == :caught(Detection { trap: :wrong_signature, latency: 65_535 })
+  trial = experiment.inject([skip_at(65_535)])
+  expect trial.verdict == caught(:wrong_signature, 65_535)
 }
 
 fn ring(count: Size) -> List<Block> {
@@ -28,14 +29,8 @@ test "a ring of any size has one check, which catches a skip" {
   expect experiment.final_state == :running and experiment.cost.checks == 1
 
   // Skipping the check itself is the slowest to catch, since that takes another whole trip.
-  expect experiment.inject_each([
-    Glitch { cycle: 0, fault: :skip },
-    Glitch { cycle: count, fault: :skip },
-  ])
-    == [
-      :caught(Detection { trap: :wrong_signature, latency: count }),
-      :caught(Detection { trap: :wrong_signature, latency: count + 2 }),
-    ]
+  expect experiment.inject_each([skip_at(0), skip_at(count)])
+    == [caught(:wrong_signature, count), caught(:wrong_signature, count + 2)]
 }
 
 // A check folds the signature into itself, so a long run of them could fall into a cycle.
@@ -124,6 +119,5 @@ test "a program that fills the memory may restart from its last address" {
   expect assemble(program, :loops) fails :too_large(65_537)
 
   // Skipping the restart wraps the counter round to the start, with nothing zeroed.
-  expect experiment.inject([Glitch { cycle: 65_535, fault: :skip }]).verdict
-    == :caught(Detection { trap: :wrong_signature, latency: 65_534 })
+  expect experiment.inject([skip_at(65_535)]).verdict == caught(:wrong_signature, 65_534)
 }

@@ -1,11 +1,10 @@
 // Programs that restart themselves.
 
-import arrive {
-  Block, Bound, Checks, Core, Cutoff, Detection, Experiment, Glitch, Operation, Register, Trial,
-  assemble,
-}
+import arrive { Block, Bound, Checks, Core, Experiment, Operation, Register, Trial, assemble }
 import ../demo/relay
-import ./helpers/glitches { expect_none_astray_past }
+import ./helpers/glitches {
+  caught, cut_short, every_glitch, expect_none_astray_past, jump_at, skip_at,
+}
 import ./helpers/programs { summing, with_exit }
 import ./helpers/samples { Shape, deadlines, sample }
 
@@ -128,15 +127,14 @@ test "a stray jump to a restart is caught by the next check" {
   // That's 0 input, 1 check, 2 output, 3 check and 4 restart.
   program = [Block { name: "echo", body: [:input(:r1), :output(:r1)], exit: :restart }]
   experiment = Experiment(assemble(program), [7, 8, 9], max_cycles: 100)
-  expect experiment.inject([Glitch { cycle: 6, fault: :jump(4) }])
-    == Trial { verdict: :caught(Detection { trap: :wrong_signature, latency: 3 }), outputs: [7] }
+  expect experiment.inject([jump_at(6, to: 4)])
+    == Trial { verdict: caught(:wrong_signature, 3), outputs: [7] }
 }
 
 test "no number of restarts puts a stray core back on course" {
   program = [Block { name: "start", body: [:set(:r1, 1)], exit: :restart }]
   experiment = Experiment(assemble(program, :outputs), [], max_cycles: 1000)
-  expect experiment.inject([Glitch { cycle: 0, fault: :skip }]).verdict
-    == :cut_short(Cutoff { limit: :max_cycles, cycles_astray: 1000 })
+  expect experiment.inject([skip_at(0)]).verdict == cut_short(:max_cycles, 1000)
 
   var core = Core(experiment.image)
   core.disturb(:skip)
@@ -152,9 +150,6 @@ test "a relay that restarts catches every glitch within its bound" {
   experiment = Experiment(image, relay.readings(4) + relay.readings(4), max_cycles: 10_000)
   expect experiment.outputs == [1, 0, 1, 0, 1, 0, 1, 0, 1, 0, 1]
 
-  skips = experiment.every_skip()
-  addresses = List.filled_by(image.code.size + 1, at => u16(at))
-  jumps = addresses.flat_map(at => skips.map(skip => Glitch { ..skip, fault: :jump(at) }))
   cycles = if image.latency_bound() is :bounded(bound) { bound.cycles } else { 10_000 }
-  expect_none_astray_past(cycles, experiment, skips + jumps)
+  expect_none_astray_past(cycles, experiment, every_glitch(experiment))
 }

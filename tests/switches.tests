@@ -1,32 +1,29 @@
 // Pairs of stray jumps in a switch, whose cases differ only in small constants and nearby
 // addresses.
 
-import arrive { Core, Detection, Experiment, Glitch, Trial, assemble }
+import arrive { Core, Experiment, Glitch, Trial, assemble }
+import ./helpers/glitches { jump_at, silently_caught }
 import ./helpers/programs { ordinary_switch }
 
 fn switch(codes: [u32], input: u32) -> Experiment {
   Experiment(assemble(ordinary_switch(codes), :loops), [input], max_cycles: 100)
 }
 
-fn jump(cycle: Size, to: Size) -> Glitch { Glitch { cycle, fault: :jump(u16(to)) } }
-
-fn silently_caught(latency: Int) -> Trial {
-  Trial { verdict: :caught(Detection { trap: :wrong_signature, latency }), outputs: [] }
-}
-
 test "a detour through another case's test is caught" {
-  expect switch([0, 2, 4, 6], 2).inject([jump(3, to: 7), jump(5, to: 5)]) == silently_caught(9)
+  expect switch([0, 2, 4, 6], 2).inject([jump_at(3, to: 7), jump_at(5, to: 5)])
+    == silently_caught(:wrong_signature, 9)
 }
 
 test "a detour into another case's action is caught" {
-  expect switch([0, 2, 4], 4).inject([jump(1, to: 5), jump(3, to: 13)]) == silently_caught(4)
+  expect switch([0, 2, 4], 4).inject([jump_at(1, to: 5), jump_at(3, to: 13)])
+    == silently_caught(:wrong_signature, 4)
 }
 
 // The test for 2 is at address 3 and branches to 15, and the last is at 7 and branches to 11. Its
 // code is the one number that makes them fold in alike, found by solving README.md's formula.
 test "two jumps that cancel out are missed, and their wrong output is reported" {
   experiment = switch([0, 2, 4, 0x9050_a232], 2)
-  detour = [jump(3, to: 7), jump(5, to: 5)]
+  detour = [jump_at(3, to: 7), jump_at(5, to: 5)]
   expect experiment.outputs == [102]
   expect experiment.inject(detour) == Trial { verdict: :missed(:halted), outputs: [999] }
   expect experiment.inject_each(detour).all(verdict => verdict is :caught(_))
@@ -46,7 +43,7 @@ fn pairs_that_cancel(experiment: Experiment) -> List<List<Glitch>> {
       core.disturb(:jump(u16(landing)))
       while core.state == :running {
         if signatures.find(core.signature) is some(way_back) {
-          pairs.push([jump(cycle, to: landing), jump(core.cycles, to: way_back)])
+          pairs.push([jump_at(cycle, to: landing), jump_at(core.cycles, to: way_back)])
         }
 
         _ = core.step()
