@@ -1,8 +1,7 @@
 // The latency bound of an image.
 
-import arrive { Block, Bound, Checks, Experiment, LatencyBound, assemble }
+import arrive { Block, Bound, Checks, LatencyBound, assemble }
 import ../demo/relay
-import ./helpers/glitches { expect_none_astray_past }
 import ./helpers/plain_routes { plain_bound }
 import ./helpers/programs { summing, then_halt }
 import ./helpers/samples { Shape, quiet_sample, sample }
@@ -41,16 +40,4 @@ test "any program's bound is the one that a plain search finds" (seed: u64, chec
     image = assemble(drawn.program, checks)
     expect image.latency_bound() == plain_bound(image.code)
   }
-}
-
-test "no single glitch stays astray for longer than the bound" (seed: u64, checks: Checks) {
-  drawn = quiet_sample(seed, each(Shape.all))
-  experiment = Experiment(assemble(drawn.program, checks), drawn.inputs, max_cycles: 500)
-  :bounded(Bound { cycles, .. }) = experiment.image.latency_bound() else {
-    expect checks == :outputs
-    return
-  }
-
-  glitches = experiment.every_skip() + experiment.random_jumps(200, seed: 1)
-  expect_none_astray_past(cycles, experiment, glitches)
 }

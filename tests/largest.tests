@@ -1,3 +1,5 @@
+// Programs that fill the memory, or nearly.
+
 import arrive { Block, Bound, Checks, Experiment, Operation, assemble }
 import random
 import ./helpers/glitches { caught, skip_at }

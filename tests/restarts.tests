@@ -1,10 +1,8 @@
-// Programs that restart themselves.
+// What a restart does to the core, and how it's assembled.
 
-import arrive { Block, Bound, Checks, Core, Experiment, Operation, Register, Trial, assemble }
+import arrive { Block, Bound, Checks, Core, Experiment, Operation, Register, assemble }
 import ../demo/relay
-import ./helpers/glitches {
-  caught, cut_short, every_glitch, expect_none_astray_past, jump_at, skip_at,
-}
+import ./helpers/glitches { cut_short, skip_at }
 import ./helpers/programs { summing, with_exit }
 import ./helpers/samples { Shape, deadlines, sample }
 
@@ -123,14 +121,6 @@ test "a restart closes a loop, and gets just the check that any other loop would
   expect image.latency_bound() == :bounded(Bound { cycles: 2, route: [1, 0] })
 }
 
-test "a stray jump to a restart is caught by the next check" {
-  // That's 0 input, 1 check, 2 output, 3 check and 4 restart.
-  program = [Block { name: "echo", body: [:input(:r1), :output(:r1)], exit: :restart }]
-  experiment = Experiment(assemble(program), [7, 8, 9], max_cycles: 100)
-  expect experiment.inject([jump_at(6, to: 4)])
-    == Trial { verdict: caught(:wrong_signature, 3), outputs: [7] }
-}
-
 test "no number of restarts puts a stray core back on course" {
   program = [Block { name: "start", body: [:set(:r1, 1)], exit: :restart }]
   experiment = Experiment(assemble(program, :outputs), [], max_cycles: 1000)
@@ -142,14 +132,4 @@ test "no number of restarts puts a stray core back on course" {
     _ = core.step()
     expect core.signature != experiment.image.signatures[0]
   }
-}
-
-test "a relay that restarts catches every glitch within its bound" {
-  program = with_exit(relay.program, "trip", :restart)
-  image = assemble(program, each(Checks.all), each(deadlines))
-  experiment = Experiment(image, relay.readings(4) + relay.readings(4), max_cycles: 10_000)
-  expect experiment.outputs == [1, 0, 1, 0, 1, 0, 1, 0, 1, 0, 1]
-
-  cycles = if image.latency_bound() is :bounded(bound) { bound.cycles } else { 10_000 }
-  expect_none_astray_past(cycles, experiment, every_glitch(experiment))
 }

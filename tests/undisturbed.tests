@@ -1,3 +1,5 @@
+// What assembled code does when no glitch strikes.
+
 import arrive { Block, Checks, Core, Register, State, assemble }
 import ./helpers/samples { Shape, deadlines, sample }
 

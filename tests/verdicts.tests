@@ -4,6 +4,7 @@ import arrive { Checks, CycleLimit, Experiment, Glitch, Summary, Trial, assemble
 import ../demo/relay
 import ./helpers/glitches { caught, cut_short, jump_at, skip_at }
 import ./helpers/programs { summing, then_halt, with_exit }
+import ./helpers/samples { Shape, any_glitches, quiet_sample, sample_cycles }
 
 fn sum_to(last: u32, checks: Checks) -> Experiment {
   Experiment(assemble(summing, checks), [last], max_cycles: 1000)
@@ -110,4 +111,22 @@ test "what happens in the last cycle of `max_astray` counts, and nothing after i
   expect small([7], max_astray: 4).inject(pair)
     == Trial { verdict: :missed(:running), outputs: [2] }
   expect small([7], max_astray: 2).inject(pair[..1]).verdict == caught(:wrong_signature, 2)
+}
+
+test "a run that ends within `max_astray` is as it would be without" (seed: u64, count: u8) {
+  drawn = quiet_sample(seed, each(Shape.all))
+  unlimited = Experiment(assemble(drawn.program, each(Checks.all)), drawn.inputs, sample_cycles)
+  glitches = any_glitches(seed, unlimited, 1 + count % 4)
+  trial = unlimited.inject(glitches)
+  needed = match trial.verdict {
+    :no_effect => 1
+    :missed(_) => sample_cycles
+    :caught(detection) => detection.latency
+    :cut_short(cutoff) => cutoff.cycles_astray
+  }
+
+  for max_astray in [needed, needed + 1, 1 << 56] {
+    expect Experiment(unlimited.image, drawn.inputs, sample_cycles, max_astray).inject(glitches)
+      == trial
+  }
 }

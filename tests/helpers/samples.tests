@@ -1,8 +1,11 @@
 // Random programs, which have tangled loops, restarts, empty blocks and branches whose arms are the
 // same.
 
-import arrive { Block, Condition, Exit, Operation, Register }
+import arrive {
+  Block, Checks, Condition, CycleLimit, Exit, Experiment, Glitch, Operation, Register, assemble,
+}
 import random { Rng }
+import ./glitches { jump_at, skip_at }
 
 // The rules that hold without a deadline hold with one too.
 pub const deadlines: List<Int?> = [none, 2, 5]
@@ -132,4 +135,34 @@ fn onward_exit(edit rng: Rng, registers: [Register], index: Int, count: Int) -> 
     1 | 2 => :branch(condition, far, next)
     else => :jump(next)
   }
+}
+
+// The `max_cycles` of a random experiment.
+pub const sample_cycles = 300
+
+pub fn any_experiment(seed: u64, checks: Checks) -> Experiment {
+  drawn = sample(seed, each(Shape.all))
+  max_astray: CycleLimit? = each(none, 1 + random.stream(seed, 5).below(12))
+  Experiment(
+    assemble(drawn.program, checks, each(deadlines)),
+    drawn.inputs,
+    sample_cycles,
+    max_astray,
+  )
+}
+
+// Many share a cycle, some come about when the run is cut off, and a few leave the program.
+pub fn any_glitches(seed: u64, experiment: Experiment, count: Size) -> List<Glitch> {
+  var rng = random.stream(seed, 1)
+  List.filled_by(count, _ => {
+    cycles = [
+      rng.below(4),
+      rng.below(40),
+      rng.below(sample_cycles),
+      sample_cycles - 3 + rng.below(6),
+    ]
+    cycle = cycles[rng.below(4)]
+    address = rng.below(experiment.image.code.size + 2)
+    if rng.chance(0.3) { skip_at(cycle) } else { jump_at(cycle, to: address) }
+  })
 }

@@ -1,6 +1,6 @@
-// Programs with a block that can't be reached from the first.
+// What `assemble` refuses, and in what order. The limit on size is tested in largest.tests.
 
-import arrive { Block, Checks, Instruction, Operation, assemble }
+import arrive { Block, Checks, Instruction, Operation, ProgramError, assemble }
 import random
 import ../demo/relay
 import ./helpers/programs { adds, then_halt, with_exit }
@@ -28,7 +28,15 @@ test "blocks that only reach each other are refused, before the program's size i
   expect refusal(with_an_island(each(0, 70_000))) == cut_off("b")
 }
 
-test "the other refusals come first" {
+test "a deadline below 2 is refused, even where it would be met" {
+  deadline = each(1, 0, -1, Int.min_value())
+  expect assemble(then_halt([]), each(Checks.all), deadline) fails :deadline_too_short(deadline)
+  expect assemble([], deadline: deadline) fails :deadline_too_short(deadline)
+  expect "{ProgramError.deadline_too_short(1)}"
+    == "a deadline of 1 is too short, since 2 cycles is the least"
+}
+
+test "a mistake in the names or the deadline is refused before a block that can't be reached" {
   program = with_an_island(0)
   expect assemble(with_exit(program, "a", :jump("strat"))) fails :unknown_block("strat")
   expect assemble(program + [program[2]]) fails :duplicate_block("a")

@@ -1,4 +1,4 @@
-// Where a deadline's checks go, in programs with joins and loops.
+// Which of the two plans a deadline's checks follow, in programs with joins and loops.
 
 import arrive { Block, Checks, Exit, Experiment, Image, Operation, Register, assemble }
 import random { Rng }
@@ -92,6 +92,26 @@ test "an ordinary switch needs one check among its tests, and one at its join" {
   expect assemble(program, deadline: each(21..=29)).check_count() <= 4
 }
 
+// The fewest checks aren't promised here, but a careless choice costs one for each branch.
+test "a long loop of branches needs few checks, whichever arms are the slower" {
+  (taken, other) = each((5, 1), (1, 5))
+  var program = List<Block>()
+  for at in 0..20 {
+    next = "b{(at + 1) % 20}"
+    program += [
+      Block { name: "b{at}", body: adds(2), exit: :branch(:equal(:r1, :r2), "t{at}", "o{at}") },
+      Block { name: "t{at}", body: adds(taken), exit: :jump(next) },
+      Block { name: "o{at}", body: adds(other), exit: :jump(next) },
+    ]
+  }
+
+  // Both of the last arms close the loop, so each gets a check, as it would from `:loops`.
+  expect assemble(program, :outputs, deadline: 1000).check_count() == 2
+
+  // Halving the loop takes up to three more, in one branch's slower arm and in both of the next's.
+  expect assemble(program, :outputs, deadline: 100).check_count() <= 5
+}
+
 // Its arms have any lengths, and it goes on to the next switch after its join.
 fn any_switch(edit rng: Rng, number: Int, exit: Exit) -> List<Block> {
   var program = checked_switch("{number}", 2 + rng.below(30), exit)
@@ -131,7 +151,7 @@ test "no row of switches gets more checks than it would with one marked at each 
   }
 }
 
-test "a check that can go after the summing program's loop does" {
+test "a deadline's check goes after the summing program's loop, and not in it" {
   (exit, cycles): (Exit, Int) = each((:halt, 5017), (:restart, 5018))
   program = with_exit(starting_with(summing, "done", adds(10)), "done", exit)
   cost = Experiment(assemble(program, deadline: each(11, 12)), [1000], max_cycles: 10_000).cost
