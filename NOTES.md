@@ -33,11 +33,9 @@
 - The assembler chooses the order of the blocks in memory.
 - Registers and data start at zero. Arithmetic wraps, and so does a skip at the last of the 65,536 addresses.
 - A fault strikes between two instructions and takes no cycle. It does nothing to a core that has stopped.
-- Reading past the last input stops the core, and isn't a trap. An input needs no check before it, so a core that's astray may stop there just as a healthy one does.
 - If the input runs out in the last cycle that `max_cycles` allows, it's the input that cut the run short.
-- `max_astray` counts from the first glitch that has an effect, and goes on counting if later ones put the core back on course.
+- `max_astray` goes on counting even if later glitches put the core back on course.
 - Glitches in the same cycle strike in the order given, and have no effect if they leave the counter where it was.
-- Programs from strangers aren't assembled, so it's accepted that crafted constants can make assembly slow.
 - A deadline below 2 is refused before anything else about the program is looked at. A block that can't be reached is refused after any mistake in the names, and before the size.
 - The size in a refusal as too large counts the checks that the assembler chose for the deadline, even if the program wouldn't fit without them. With branches or loops, a better choice by hand might fit.
 - A check that a deadline adds at the start of a block is on every route into that block.
