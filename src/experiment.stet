@@ -145,6 +145,7 @@ pub fn Experiment.inject_each(self, glitches: [Glitch]) -> List<Verdict> {
   var verdicts = List.filled(glitches.size, Verdict.no_effect)
   var undisturbed = Run { core: Core(@image, @inputs) }
   for index in order {
+    // Each fork gets the only fault of its run, which is why none is missed.
     invariant undisturbed.core.fault_count() == 0 and undisturbed.strayed_at is none
     invariant verdicts.all(verdict => verdict is not :missed(_))
 

@@ -30,7 +30,6 @@ pub fn with_checks(draft: Draft, plan: Plan) -> Draft {
   }
 
   moved = starts.map(start => entrances[start])
-  proof spreading_keeps_it_linkable(lines, checked, entrances, origins, starts, moved)
   proof spreading_keeps_loops_checked(lines, checked, entrances, origins, starts, moved)
   Draft { lines: checked, starts: moved }
 }

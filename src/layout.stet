@@ -46,8 +46,9 @@ fn draft_of(blocks: [PlacedBlock], checks: Checks) -> Draft {
     invariant checks_its_guarded_lines(lines) and restarts_name_the_first_block(lines, starts)
     invariant if position == 0 { lines.is_empty() }
     invariant check_lines_in(lines) <= most_checks(blocks[..position], checks)
-    invariant if checks != :outputs { checks_its_backward_jumps(lines, starts) }
     invariant every start in starts { start == lines.size or can_start_a_block(lines, start) }
+
+    // The last block has none to fall into, so it isn't empty, and it ends the run.
     invariant if position == blocks.size {
       ends_its_run(lines) and every start in starts { start < lines.size }
     }

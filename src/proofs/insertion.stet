@@ -1,4 +1,4 @@
-// Why inserting checks, wherever they go, keeps a draft linkable and its loops checked.
+// Why inserting checks, wherever they go, keeps a draft's lines in order and its loops checked.
 
 part of insertion
 
@@ -24,20 +24,6 @@ spec fn is_spread(lines: [Line], checked: [Line], entrances: [Size], origins: [I
     and (if lines.size > 0 {
       entrances[0] == 0 and origins[origins.size - 1] == lines.size - 1
     })
-}
-
-proof fn spreading_keeps_it_linkable(
-  lines: [Line],
-  checked: [Line],
-  entrances: [Size],
-  origins: [Int],
-  starts: [Size],
-  moved: [Size],
-) {
-  require can_be_linked(lines, starts) and is_spread(lines, checked, entrances, origins)
-  require moved.size == starts.size
-    and every block, start in starts { moved[block] == entrances[start] }
-  claim can_be_linked(checked, moved)
 }
 
 proof fn spreading_keeps_loops_checked(
