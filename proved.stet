@@ -29,6 +29,9 @@ pub fn undisturbed_outputs_take_effect(image: Image, inputs: [u32], cycles: Size
   _ = core.run(cycles)
   next = core.image.code[core.pc]
   if core.state != :running or next.opcode != :output { return true }
+
+  // It has just passed the output's own check.
+  prove core.passed_check is some(at) and Int(at) + 1 == core.pc
   value = core.registers[Int(next.a)]
   core.step() == value
 }
